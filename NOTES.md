@@ -1,0 +1,17 @@
+# Notes
+
+## Open questions
+- **Is a write that stores the same value a hit?** SPEC.md speaks of stopping when bytes "change",
+  but its rule is that every overlapping write is reported. The rule wins, so such a hit has equal
+  old and new values, and a debugger can skip it.
+- **Which bytes are a hit's old and new value?** A watch can be of any size, so they're the bytes
+  that the write and the watch share, and not the whole watched range.
+
+## Rules that must always hold
+1. A write that overlaps my watch by even one byte is reported exactly once for that watch.
+2. A write to neighboring bytes never stops my program.
+3. Each hit tells me the instruction that wrote, and the true old and new values.
+4. Reassigning registers never changes my list of hits.
+5. Watching doesn't change what my program computes.
+6. Removing a watch ends its hits, and leaves my other watches as they were.
+7. The four registers go to the pages that cause the most needless traps.
