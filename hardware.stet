@@ -47,3 +47,9 @@ pub fn Range.intersection(self, other: Range) -> Range {
 
   Range { start: max(@start, other.start), end: min(@end, other.end) }
 }
+
+// Why a program can't go on. The instruction that faults has no effect.
+pub type Fault = bad_address(u64) | no_instruction(Int)
+
+// Why the machine stopped running.
+pub type Event = halted | faulted(Fault) | out_of_steps
