@@ -12,6 +12,7 @@ pub const word_size = 8
 pub type Address = Int where 0 <= it < address_space
 pub type MemorySize = Int where 0 <= it <= address_space
 pub type PageNumber = Int where 0 <= it < address_space / page_size
+pub type WatchRegister = Int where 0 <= it < register_count
 
 // The bytes from start up to, but not including, end. It's never empty.
 pub data Range { start: Address, end: MemorySize } where start < end
@@ -33,6 +34,9 @@ Range is Shown {
   fn text(self) -> Text { "0x{@start.hex(1)}..0x{@end.hex(1)}" }
 }
 
+// The last page may be only partly in memory.
+pub fn page_count(memory_size: MemorySize) -> Size { memory_size.ceil_div(page_size) }
+
 pub fn Range.size(self) -> Int { @end - @start }
 
 pub fn Range.first_page(self) -> PageNumber { @start / page_size }
@@ -51,5 +55,32 @@ pub fn Range.intersection(self, other: Range) -> Range {
 // Why a program can't go on. The instruction that faults has no effect.
 pub type Fault = bad_address(u64) | no_instruction(Int)
 
-// Why the machine stopped running.
-pub type Event = halted | faulted(Fault) | out_of_steps
+// A write that's about to happen, and the address of the instruction that makes it.
+pub data Write { instruction: Int, range: SmallRange }
+
+// Why the machine stopped running. A trap doesn't say whether a register or a page caused it.
+pub type Event = trapped(Write) | halted | faulted(Fault) | out_of_steps
+
+// All that the watcher needs of a machine. machine.Machine is one, and your emulator can be
+// another. It has to begin with its watch registers empty and no page trapped.
+pub trait Target {
+  // This never changes.
+  memory_size(self) -> MemorySize
+
+  // How many instructions have completed.
+  step_count(self) -> Int
+
+  // Returns the little-endian number in these bytes, which are in memory.
+  peek(self, range: SmallRange) -> u64
+
+  set_watch_register(edit self, index: WatchRegister, span: Span?)
+  set_page_trap(edit self, page: PageNumber, is_trapped: Bool)
+
+  // Runs until the program stops, or until the step count reaches the limit. A write that's wholly
+  // in memory traps, before it changes anything, if any of its bytes is in a watch register's span
+  // or on a trapped page.
+  resume(edit self, step_limit: Int) -> Event
+
+  // Completes the instruction that just trapped, without trapping again.
+  step_over(edit self)
+}

@@ -3,7 +3,9 @@
 
 pub module
 
-import ./hardware { Event, MemorySize, Range, SmallRange }
+import ./hardware {
+  Event, MemorySize, PageNumber, Range, SmallRange, Span, Target, WatchRegister, Write,
+}
 
 // One of the sixteen general registers, which have nothing to do with the four watch registers.
 pub type Register = u8 where it < 16
@@ -36,6 +38,8 @@ pub type Instruction =
 
 pub type Shift = u8 where it < 64
 
+const trap_flag: u8 = 1 << hardware.register_count
+
 pub type Machine {
   pub readonly program: List<Instruction>,
   pub readonly memory: List<u8>,
@@ -45,26 +49,25 @@ pub type Machine {
   pub pc: Size = 0,
 
   // How many instructions have completed. A halt never completes.
-  pub readonly steps: Int = 0,
+  steps: Int = 0,
+  pub readonly watch_registers: [Span?; hardware.register_count] = [none; hardware.register_count],
+
+  // A byte for each page, so that most stores need just one test. Bit n is set if watch register n
+  // is on the page, and trap_flag is set if the whole page is trapped.
+  page_flags: List<u8>,
 } where memory.size <= hardware.address_space
 
 // Makes a machine whose memory and registers are all zero.
 pub fn Machine.new(take program: List<Instruction>, memory_size: MemorySize) -> Machine {
-  Machine { program, memory: List.filled(memory_size, u8(0)) }
-}
-
-// Returns the little-endian number in these bytes.
-pub fn Machine.peek(self, range: SmallRange) -> u64 {
-  require range.end <= @memory.size
-
-  match range.size() {
-    8 => @memory.load_le64(range.start)
-    4 => @memory.load_le32(range.start)
-    else => @memory[range.start..range.end].load_le64_padded()
+  Machine {
+    program,
+    memory: List.filled(memory_size, u8(0)),
+    page_flags: List.filled(hardware.page_count(memory_size), u8(0)),
   }
 }
 
-// Stores the low bytes of a value from outside the program, as a loader or a debugger does.
+// Stores the low bytes of a value from outside the program, as a loader or a debugger does. This
+// never traps.
 pub fn Machine.poke(edit self, range: SmallRange, value: u64) {
   require range.end <= @memory.size
 
@@ -75,8 +78,48 @@ pub fn Machine.poke(edit self, range: SmallRange, value: u64) {
   }
 }
 
-// Runs until the program stops, or until `steps` reaches the limit.
-pub fn Machine.resume(edit self, step_limit: Int) -> Event {
+pub fn Machine.is_page_trapped(self, page: PageNumber) -> Bool {
+  (@page_flags[page] & trap_flag) != 0
+}
+
+pub Machine is Target {
+  fn memory_size(self) -> MemorySize { @memory.size }
+
+  fn step_count(self) -> Int { @steps }
+
+  fn peek(self, range: SmallRange) -> u64 {
+    match range.size() {
+      8 => @memory.load_le64(range.start)
+      4 => @memory.load_le32(range.start)
+      else => @memory[range.start..range.end].load_le64_padded()
+    }
+  }
+
+  fn set_watch_register(edit self, index: WatchRegister, span: Span?) {
+    flag = u8(1) << index
+    if @watch_registers[index] is some(before) { @page_flags[before.first_page()] &= ~flag }
+    if span is some(after) { @page_flags[after.first_page()] |= flag }
+    @watch_registers[index] = span
+  }
+
+  fn set_page_trap(edit self, page: PageNumber, is_trapped: Bool) {
+    if is_trapped { @page_flags[page] |= trap_flag } else { @page_flags[page] &= ~trap_flag }
+  }
+
+  fn resume(edit self, step_limit: Int) -> Event { @execute(step_limit, may_trap: true) }
+
+  fn step_over(edit self) { _ = @execute(@steps + 1, may_trap: false) }
+}
+
+// Whether a store to these bytes traps.
+fn Machine.traps(self, range: SmallRange) -> Bool {
+  flags = @page_flags[range.first_page()] | @page_flags[range.last_page()]
+  if flags == 0 { return false }
+  (flags & trap_flag) != 0
+    or @watch_registers.any(register => register is some(span) and span.overlaps(range))
+}
+
+inline fn Machine.execute(edit self, step_limit: Int, may_trap: Bool) -> Event {
   while @steps < step_limit {
     instruction = @program.get(@pc) else return :faulted(:no_instruction(@pc))
     var next_pc: Size = @pc + 1
@@ -94,6 +137,7 @@ pub fn Machine.resume(edit self, step_limit: Int) -> Event {
       }
       :store(to, from) => {
         range = @locate(to) else return :faulted(:bad_address(@address_of(to)))
+        if may_trap and @traps(range) { return :trapped(Write { instruction: @pc, range }) }
         @poke(range, @registers[from])
       }
       :jump(to) => next_pc = to

@@ -55,3 +55,54 @@ test "a jump out of the program faults" {
   var machine = Machine.new([:jump(9)], 0)
   expect machine.resume(100) == :faulted(:no_instruction(9))
 }
+
+fn storing_at(address: i32, width: Width) -> Machine {
+  Machine.new([:set(1, u64.max_value()), :store(at(address, width), 1), :halt], 3 * 4096)
+}
+
+test "a trap comes before the write, and stepping over it completes the write" {
+  var machine = storing_at(10, :two)
+  range = Range { start: 10, end: 12 }
+  machine.set_page_trap(0, true)
+  expect machine.resume(100) == :trapped(Write { instruction: 1, range })
+  expect machine.resume(100) == :trapped(Write { instruction: 1, range })
+  expect machine.peek(range) == 0 and machine.step_count() == 1
+
+  machine.step_over()
+  expect machine.peek(range) == 0xffff and machine.step_count() == 2
+  expect machine.resume(100) == :halted
+}
+
+test "a watch register traps the stores that share a byte with its span" {
+  (address, width) = (each(4080..4110), each(Width.all))
+  var machine = storing_at(i32(address), width)
+  machine.set_watch_register(each(0..4), Range { start: 4096, end: 4100 })
+  expect (machine.resume(100) is :trapped(_)) == (address + width.size > 4096 and address < 4100)
+}
+
+test "a trapped page traps the stores that reach into it from either side" {
+  address = each(4088, 4089, 5000, 8191, 8192)
+  var machine = storing_at(i32(address), :eight)
+  machine.set_page_trap(1, true)
+  expect (machine.resume(100) is :trapped(_)) == (4089 <= address <= 8191)
+}
+
+test "clearing one trap on a page leaves the others" {
+  var machine = storing_at(0, :one)
+  machine.set_page_trap(0, true)
+  for index in 0..2 {
+    machine.set_watch_register(index, Range { start: 0, end: 1 })
+  }
+
+  machine.set_page_trap(0, false)
+  machine.set_watch_register(0, Range { start: 4096, end: 4097 })
+  expect machine.resume(100) is :trapped(_)
+  machine.set_watch_register(1, none)
+  expect machine.resume(100) == :halted
+}
+
+test "a load never traps" {
+  var machine = Machine.new([:load(1, at(0, :eight)), :halt], 8)
+  machine.set_page_trap(0, true)
+  expect machine.resume(100) == :halted
+}
