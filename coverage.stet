@@ -1,16 +1,22 @@
 // Which bytes of memory are watched, as a bit for each. It tells a needless trap from a hit with
-// one load, however many watches there are.
+// one load, however many watches there are. It also splits the watched bytes into the fewest spans
+// that cover exactly them, so watches that touch or overlap share their spans.
 
-import ./hardware { MemorySize, Range, SmallRange, page_size }
+import ./hardware { MemorySize, PageNumber, Range, SmallRange, Span, page_size }
 
 // The bits are mostly handled a u64 at a time. The 64 bytes of memory that one covers are a block.
 const block_size = 64
+const blocks_per_page = page_size / block_size
 
-pub type Coverage { bits: List<u8> }
+pub type Coverage { bits: List<u8>, span_counts: List<u16> }
 
 pub fn Coverage.new(memory_size: MemorySize) -> Coverage {
-  // The extra byte lets has_any load two at the very end of memory.
-  Coverage { bits: List.filled(hardware.page_count(memory_size) * page_size / 8 + 1, u8(0)) }
+  pages = hardware.page_count(memory_size)
+  Coverage {
+    // The extra byte lets has_any load two at the very end of memory.
+    bits: List.filled(pages * page_size / 8 + 1, u8(0)),
+    span_counts: List.filled(pages, u16(0)),
+  }
 }
 
 // Whether any of these bytes is watched.
@@ -31,8 +37,60 @@ pub fn Coverage.set(edit self, range: Range, is_watched: Bool) {
     }
 
     @bits.store_le64(block * 8, after)
+    edit count = @span_counts[at / page_size]
+    count = u16(Int(count) + span_starts(after).count_ones() - span_starts(before).count_ones())
     at += size
   }
+}
+
+// How many watch registers it would take to cover a page's watched bytes.
+pub fn Coverage.span_count(self, page: PageNumber) -> Int { @span_counts[page] }
+
+// Visits those spans, in order.
+pub fn Coverage.each_span(self, page: PageNumber, visit: fn(Span)) {
+  for block in page * blocks_per_page..(page + 1) * blocks_per_page {
+    watched = @bits.load_le64(block * 8)
+    if watched == 0 { continue }
+    var starts = span_starts(watched)
+    while starts != 0 {
+      offset = starts.trailing_zeros()
+      start = block * block_size + offset
+      visit(Range { start, end: start + span_size(watched, offset) })
+      starts &= starts - 1
+    }
+  }
+}
+
+// For a block, the offsets at which an aligned 2, 4 or 8 bytes are all watched.
+data FullSpans { twos: u64, fours: u64, eights: u64 }
+
+fn full_spans(watched: u64) -> FullSpans {
+  twos = watched & (watched >> 1) & 0x5555_5555_5555_5555
+  fours = twos & (twos >> 2) & 0x1111_1111_1111_1111
+  FullSpans { twos, fours, eights: fours & (fours >> 4) & 0x0101_0101_0101_0101 }
+}
+
+// Returns the offsets at which a block's spans start. Every watched byte starts one, unless it
+// starts the second half of a larger one.
+fn span_starts(watched: u64) -> u64 {
+  full = full_spans(watched)
+  watched & ~((full.twos << 1) | (full.fours << 2) | (full.eights << 4))
+}
+
+// Returns the size of the span that starts at this offset.
+fn span_size(watched: u64, offset: Int) -> Int {
+  require 0 <= offset < block_size
+
+  full = full_spans(watched)
+  if has_bit(full.eights, offset) { return 8 }
+  if has_bit(full.fours, offset) { return 4 }
+  if has_bit(full.twos, offset) { 2 } else { 1 }
+}
+
+fn has_bit(bits: u64, offset: Int) -> Bool {
+  require 0 <= offset < 64
+
+  ((bits >> offset) & 1) == 1
 }
 
 // Returns `size` ones, starting at bit `offset`.

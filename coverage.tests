@@ -34,3 +34,43 @@ test "the last byte of memory can be watched" {
   expect coverage.has_any(Range { start: 4095, end: 4096 })
   expect not coverage.has_any(Range { start: 4087, end: 4095 })
 }
+
+fn Coverage.spans(self, page: PageNumber) -> List<(Int, Int)> {
+  var spans = List<(Int, Int)>()
+  @each_span(page, span => spans.push((span.start, span.size())))
+  spans
+}
+
+// Takes the largest span that fits at each watched byte.
+fn plain_spans(plain: [Bool], page: PageNumber) -> List<(Int, Int)> {
+  var spans = List<(Int, Int)>(), at = page * 4096
+  while at < (page + 1) * 4096 {
+    if not plain[at] {
+      at += 1
+      continue
+    }
+
+    var size = 8
+    while at % size != 0 or plain[at..at + size].has(false) { size /= 2 }
+    spans.push((at, size))
+    at += size
+  }
+
+  spans
+}
+
+test "a page's spans and their count agree with a plain split" (changes: List<Change>) {
+  (coverage, plain) = after_changes(changes)
+  for page in 0..2 {
+    expect coverage.spans(page) == plain_spans(plain, page)
+    expect coverage.span_count(page) == coverage.spans(page).size
+  }
+}
+
+test "an unaligned range is split, and ranges that touch are joined" {
+  var coverage = Coverage.new(4096)
+  coverage.set(Range { start: 1, end: 19 }, true)
+  expect coverage.spans(0) == [(1, 1), (2, 2), (4, 4), (8, 8), (16, 2), (18, 1)]
+  coverage.set(Range { start: 0, end: 1 }, true)
+  expect coverage.spans(0) == [(0, 8), (8, 8), (16, 2), (18, 1)]
+}
