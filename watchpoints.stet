@@ -1,3 +1,133 @@
 // Watches any number of memory ranges on a machine that has only four watch registers.
+//
+// The registers and the page traps only decide which writes are looked at, and between them they
+// always cover every watched byte. What's reported comes from the watches alone, so it can't depend
+// on where the registers are.
 
 pub module
+
+import ./coverage { Coverage }
+import ./hardware { Fault, Range, SmallRange, Target, Write }
+import ./range_tree { Entry, RangeTree }
+
+// A watcher numbers its watches from 1, and never uses a number twice.
+pub type WatchId = distinct Int
+
+// One write to one watch. The range is the bytes that the two share, and the values are the
+// little-endian numbers in those bytes. They're equal if the write stored what was already there.
+pub data Hit { watch: WatchId, instruction: Int, range: SmallRange, old_value: u64, new_value: u64 }
+
+// Why the program stopped. After `hits`, the write is complete. They all come from that one write,
+// and are in the order that their watches were added.
+pub type Stop = hits(List<Hit>) | halted | faulted(Fault) | out_of_steps
+
+pub type BadRange = empty | outside_memory
+
+BadRange is Shown {
+  fn text(self) -> Text {
+    match self {
+      :empty => "a watch needs at least one byte"
+      :outside_memory => "a watch has to be wholly inside the machine's memory"
+    }
+  }
+}
+
+// A trap is needless if its write touched no watched byte.
+pub data Stats { traps: Int = 0, needless_traps: Int = 0 }
+
+pub type Watcher<T: Target + Owned> {
+  // Between runs, a debugger may read and change the machine's memory and general registers. Its
+  // watch registers and page traps belong to the watcher, so don't set those, or replace it.
+  pub target: T,
+  pub readonly stats: Stats = Stats {},
+  ranges: Map<WatchId, Range> = Map(),
+  last_id: Int = 0,
+  tree: RangeTree,
+  coverage: Coverage,
+}
+
+pub fn Watcher.new(take target: T) -> Watcher<T> {
+  coverage = Coverage.new(target.memory_size())
+  Watcher { target, tree: RangeTree.new(), coverage }
+}
+
+// Starts watching `size` bytes. They may have any alignment, and may overlap other watches.
+pub fn Watcher.watch(edit self, start: Int, size: Int) -> WatchId fails BadRange {
+  if size <= 0 { fail :empty }
+  if start < 0 or start > @target.memory_size() - size { fail :outside_memory }
+
+  range = Range { start, end: start + size }
+  @last_id += 1
+  @cover_gaps(range, is_watched: true)
+  @tree.insert(Entry { id: @last_id, range })
+  @ranges[WatchId(@last_id)] = range
+  WatchId(@last_id)
+}
+
+// Ends a watch. Returns false if there's no such watch.
+pub fn Watcher.unwatch(edit self, id: WatchId) -> ignorable Bool {
+  range = @ranges.swap_remove(id) else return false
+  @tree.remove(Entry { id: Int(id), range })
+  @cover_gaps(range, is_watched: false)
+  true
+}
+
+// Returns a watch's bytes, or none if there's no such watch.
+pub fn Watcher.range_of(self, id: WatchId) -> Range? { try @ranges.get(id) }
+
+// Runs the program until it writes to a watched byte, ends, or has taken `max_steps` more steps.
+pub fn Watcher.run(edit self, max_steps: Int = Int.max_value()) -> Stop {
+  step_limit = @target.step_count().saturating_add(max_steps)
+  loop {
+    match @target.resume(step_limit) {
+      :trapped(write) => {
+        @stats.traps += 1
+        if @coverage.has_any(write.range) { return :hits(@complete_hit(write)) }
+        @target.step_over()
+        @stats.needless_traps += 1
+      }
+      :halted => return :halted
+      :faulted(fault) => return :faulted(fault)
+      :out_of_steps => return :out_of_steps
+    }
+  }
+}
+
+// Lets a write to watched bytes happen, and returns a hit for each watch that it overlaps.
+fn Watcher.complete_hit(edit self, write: Write) -> List<Hit> {
+  before = @target.peek(write.range)
+  @target.step_over()
+  after = @target.peek(write.range)
+
+  var hits = List<Hit>()
+  @tree.each_overlapping(write.range, entry => {
+    range = write.range.intersection(entry.range)
+    hits.push(Hit {
+      watch: WatchId(entry.id),
+      instruction: write.instruction,
+      range,
+      old_value: bytes_of(before, range.start - write.range.start, range.size()),
+      new_value: bytes_of(after, range.start - write.range.start, range.size()),
+    })
+  })
+
+  if hits.size > 1 { hits.sort_by(hit => Int(hit.watch)) }
+  hits
+}
+
+// Returns `size` bytes of a little-endian number, starting at byte `offset`.
+fn bytes_of(value: u64, offset: Int, size: Int) -> u64 {
+  require 0 <= offset < 8, 1 <= size <= 8 - offset
+
+  (value >> (8 * offset)) & (u64.max_value() >> (64 - 8 * size))
+}
+
+// Starts or stops covering the bytes of a range that no watch in the tree has.
+fn Watcher.cover_gaps(edit self, range: Range, is_watched: Bool) {
+  @tree.each_gap(range, gap => {
+    @coverage.set(gap, is_watched)
+    for page in gap.first_page()..=gap.last_page() {
+      @target.set_page_trap(page, @coverage.span_count(page) > 0)
+    }
+  })
+}

@@ -1,0 +1,102 @@
+import ./machine { Instruction, Machine, Operand, Width }
+
+data Store { address: i32, value: u64 = 1, width: Width = :one }
+
+// Makes a watcher for a program of stores, in which store n is instruction 2n + 1.
+fn watcher_for(stores: [Store]) -> Watcher<Machine> {
+  var program = List<Instruction>()
+  for store in stores {
+    program.push(:set(1, store.value))
+    program.push(:store(Operand { width: store.width, base: 0, offset: store.address }, 1))
+  }
+
+  program.push(:halt)
+  Watcher.new(Machine.new(program, 16 * 4096))
+}
+
+fn hit(watch: WatchId, instruction: Int, start: Int, size: Int, values: (u64, u64)) -> Hit {
+  range = Range { start, end: start + size }
+  Hit { watch, instruction, range, old_value: values.0, new_value: values.1 }
+}
+
+test "a hit has the instruction, the old value and the new value" {
+  var watcher = watcher_for([
+    Store { address: 64, value: 7, width: :four },
+    Store { address: 64, value: 900, width: :four },
+  ])
+  id = watcher.watch(64, 4)
+  expect watcher.run() == :hits([hit(id, 1, 64, 4, (0, 7))])
+  expect watcher.run() == :hits([hit(id, 3, 64, 4, (7, 900))])
+  expect watcher.run() == :halted
+}
+
+test "one shared byte at either end is a hit, and the bytes next door aren't" {
+  value: u64 = 0x8877_6655_4433_2211
+  var watcher = watcher_for([92, 110, 93, 109].map(address => Store {
+    address: i32(address),
+    value,
+    width: :eight,
+  }))
+
+  id = watcher.watch(100, 10)
+  expect watcher.run() == :hits([hit(id, 5, 100, 1, (0, 0x88))])
+  expect watcher.run() == :hits([hit(id, 7, 109, 1, (0, 0x11))])
+  expect watcher.run() == :halted
+}
+
+test "a write across two pages and several spans is one hit" {
+  var watcher = watcher_for([Store { address: 4092, value: 0x8877_6655_4433_2211, width: :eight }])
+  id = watcher.watch(4093, 6)
+  expect watcher.run() == :hits([hit(id, 1, 4093, 6, (0, 0x7766_5544_3322))])
+  expect watcher.run() == :halted
+}
+
+test "each watch that a write overlaps gets a hit, in the order that they were added" {
+  var watcher = watcher_for([Store { address: 8, value: 0x4433_2211, width: :four }])
+  (high, wide, twin) = (watcher.watch(11, 1), watcher.watch(0, 10), watcher.watch(11, 1))
+  expect watcher.run() == :hits([
+    hit(high, 1, 11, 1, (0, 0x44)),
+    hit(wide, 1, 8, 2, (0, 0x2211)),
+    hit(twin, 1, 11, 1, (0, 0x44)),
+  ])
+}
+
+test "a debugger's own write isn't a hit, and storing the same value again is" {
+  var watcher = watcher_for([Store { address: 5, value: 9 }])
+  id = watcher.watch(5, 1)
+  watcher.target.poke(Range { start: 5, end: 6 }, 9)
+  expect watcher.run() == :hits([hit(id, 1, 5, 1, (9, 9))])
+}
+
+test "removing a watch keeps the bytes that another one shares with it" {
+  var watcher = watcher_for([Store { address: 1 }, Store { address: 6 }])
+  (removed, kept) = (watcher.watch(0, 8), watcher.watch(6, 8))
+  expect watcher.unwatch(removed)
+  expect not watcher.unwatch(removed) and watcher.range_of(removed) is none
+  expect watcher.range_of(kept) == Range { start: 6, end: 14 }
+  expect watcher.run() == :hits([hit(kept, 3, 6, 1, (0, 1))])
+  expect watcher.watch(0, 8) != removed
+}
+
+test "a range has to have bytes, and be in memory" {
+  var watcher = watcher_for([])
+  expect watcher.watch(0, each(0, -1, Int.min_value())) fails :empty
+  expect watcher.watch(each(-1, 65_536, Int.max_value(), Int.min_value()), 1) fails :outside_memory
+  expect watcher.watch(1, each(65_536, Int.max_value())) fails :outside_memory
+  expect watcher.watch(0, 65_536) == WatchId(1)
+  expect "{BadRange.empty}" == "a watch needs at least one byte"
+}
+
+test "a write that faults isn't a hit" {
+  var watcher = watcher_for([Store { address: 65_535, width: :two }])
+  _ = watcher.watch(65_535, 1)
+  expect watcher.run() == :faulted(:bad_address(65_535))
+}
+
+test "a run takes no more steps than it's given, and reports a hit on the last one" {
+  var watcher = watcher_for([Store { address: 1 }, Store { address: 0 }])
+  _ = watcher.watch(0, 1)
+  expect watcher.run(0) == :out_of_steps and watcher.target.step_count() == 0
+  expect watcher.run(3) == :out_of_steps and watcher.target.step_count() == 3
+  expect watcher.run(1) is :hits([_])
+}
