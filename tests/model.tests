@@ -1,0 +1,109 @@
+// Compares the watcher with a plain version, which has no traps. It takes one step at a time, and
+// checks every byte of each store against every watch.
+
+import random
+import watchpoints { Hit, Stop, WatchId, Watcher }
+import watchpoints/hardware { Range }
+import watchpoints/machine { Instruction, Machine, Operand, Width }
+
+data Watch { id: WatchId, start: Int, size: Int }
+
+type Model { machine: Machine, watches: List<Watch> = [] }
+
+fn Model.run(edit self, max_steps: Int) -> Stop {
+  for _ in 0..max_steps {
+    instruction = @machine.pc
+    addresses = @addresses_to_be_written()
+    before = addresses.map(at => @machine.memory[at])
+    match @machine.resume(@machine.step_count() + 1) {
+      :out_of_steps => {}
+      :halted => return :halted
+      :faulted(fault) => return :faulted(fault)
+      :trapped(_) => panic("the model sets no traps")
+    }
+
+    var hits = List<Hit>()
+    for watch in @watches {
+      shared = addresses.filter(at => watch.start <= at < watch.start + watch.size)
+      if shared.is_empty() { continue }
+      hits.push(Hit {
+        watch: watch.id,
+        instruction,
+        range: Range { start: shared[0], end: shared[0] + shared.size },
+        old_value: number(shared.map(at => before[at - addresses[0]])),
+        new_value: number(shared.map(at => @machine.memory[at])),
+      })
+    }
+
+    if not hits.is_empty() { return :hits(hits) }
+  }
+
+  :out_of_steps
+}
+
+// The programs here keep register 0 at zero, and only store relative to it.
+fn Model.addresses_to_be_written(self) -> List<Int> {
+  :store(operand, _) = @machine.program[@machine.pc] else return []
+  List.filled_by(operand.width.size, i => Int(operand.offset) + i)
+}
+
+fn number(bytes: [u8]) -> u64 {
+  var value = u64(0)
+  for byte in reverse bytes { value = value * 256 + u64(byte) }
+  value
+}
+
+// The last page is only partly in memory.
+const memory_size = 8 * 4096 + 20
+
+// Most of the action is near the edges of pages, so that writes and watches often meet.
+fn random_address(edit rng: random.Rng) -> Int { max(rng.below(9) * 4096 + rng.below(24) - 12, 0) }
+
+// Makes a machine that loops forever over some stores, with a new value for each.
+fn random_machine(edit rng: random.Rng) -> Machine {
+  var program: List<Instruction> = [:set(2, rng.next() | 1)]
+  for _ in 0..1 + rng.below(40) {
+    width = Width.all[rng.below(4)]
+    program.push(:add(1, 1, 2))
+    program.push(:store(Operand { width, base: 0, offset: i32(random_address(edit rng)) }, 1))
+  }
+
+  program.push(:jump(1))
+  Machine.new(program, memory_size)
+}
+
+// Returns a start and a size. Many are a single span, so that their pages can have registers.
+fn random_range(edit rng: random.Rng) -> (Int, Int) {
+  start = random_address(edit rng)
+  match rng.below(20) {
+    0 => (start, 1 + rng.below(memory_size - start))
+    1..=7 => (start, 1 + rng.below(9))
+    else => {
+      size = 1 << rng.below(4)
+      (start - start % size, size)
+    }
+  }
+}
+
+test "the watcher stops just where the plain version does, as watches come and go" (seed: u32) {
+  var rng = random.new(seed)
+  machine = random_machine(edit rng)
+  var watcher = Watcher.new(machine), model = Model { machine }
+  most_watches = 2 + rng.below(16)
+  for _ in 0..150 {
+    if rng.chance(0.6) {
+      max_steps = rng.below(60)
+      expect watcher.run(max_steps) == model.run(max_steps)
+    } else if rng.below(most_watches) >= model.watches.size {
+      (start, size) = random_range(edit rng)
+      model.watches.push(Watch { id: watcher.watch(start, size), start, size })
+    } else {
+      expect watcher.unwatch(model.watches.remove(rng.below(model.watches.size)).id)
+    }
+
+    expect watcher.target.step_count() == model.machine.step_count()
+  }
+
+  expect watcher.target.memory == model.machine.memory
+  expect watcher.target.registers == model.machine.registers
+}
