@@ -7,7 +7,8 @@
 pub module
 
 import ./coverage { Coverage }
-import ./hardware { Fault, Range, SmallRange, Target, Write }
+import ./hardware { Fault, PageNumber, Range, SmallRange, Target, Write }
+import ./planner { Planner }
 import ./range_tree { Entry, RangeTree }
 
 // A watcher numbers its watches from 1, and never uses a number twice.
@@ -44,11 +45,20 @@ pub type Watcher<T: Target + Owned> {
   last_id: Int = 0,
   tree: RangeTree,
   coverage: Coverage,
+  planner: Planner,
+
+  // The pages that the machine's registers cover now, and whose traps are lifted.
+  installed: List<PageNumber> = [],
 }
 
 pub fn Watcher.new(take target: T) -> Watcher<T> {
-  coverage = Coverage.new(target.memory_size())
-  Watcher { target, tree: RangeTree.new(), coverage }
+  size = target.memory_size()
+  Watcher {
+    target,
+    tree: RangeTree.new(),
+    coverage: Coverage.new(size),
+    planner: Planner.new(size),
+  }
 }
 
 // Starts watching `size` bytes. They may have any alignment, and may overlap other watches.
@@ -127,7 +137,35 @@ fn Watcher.cover_gaps(edit self, range: Range, is_watched: Bool) {
   @tree.each_gap(range, gap => {
     @coverage.set(gap, is_watched)
     for page in gap.first_page()..=gap.last_page() {
-      @target.set_page_trap(page, @coverage.span_count(page) > 0)
+      span_count = @coverage.span_count(page)
+      @planner.set_span_count(page, span_count)
+      @target.set_page_trap(page, span_count > 0)
     }
   })
+
+  @planner.give_out_spares()
+  @install_plan()
+}
+
+// Sets the machine's registers to the spans of the planner's pages, and traps the pages they leave.
+fn Watcher.install_plan(edit self) {
+  for page in @installed {
+    if not @planner.holders.has(page) {
+      @target.set_page_trap(page, @coverage.span_count(page) > 0)
+    }
+  }
+
+  @installed.clear()
+  var used = 0
+  for page in @planner.holders {
+    @coverage.each_span(page, span => {
+      @target.set_watch_register(used, span)
+      used += 1
+    })
+
+    @target.set_page_trap(page, false)
+    @installed.push(page)
+  }
+
+  for index in used..hardware.register_count { @target.set_watch_register(index, none) }
 }

@@ -100,3 +100,33 @@ test "a run takes no more steps than it's given, and reports a hit on the last o
   expect watcher.run(3) == :out_of_steps and watcher.target.step_count() == 3
   expect watcher.run(1) is :hits([_])
 }
+
+fn trapped_pages(watcher: Watcher<Machine>) -> List<Int> {
+  List.filled_by(16, page => page).filter(page => watcher.target.is_page_trapped(page))
+}
+
+test "watches that fit in the registers cause no needless traps" {
+  var watcher = watcher_for([0, 8, 4096, 4104].map(address => Store { address: i32(address) }))
+  _ = watcher.watch(1, 7)  // This takes three registers.
+  _ = watcher.watch(4100, 4)
+  expect watcher.run() == :halted and watcher.stats.traps == 0
+}
+
+test "a page is trapped if its watches don't fit, until enough registers are free" {
+  var watcher = watcher_for([Store { address: 4096 }])
+  first = watcher.watch(1, 7)
+  _ = watcher.watch(4104, 16)
+  expect trapped_pages(watcher) == [1]
+  expect watcher.run() == :halted and watcher.stats.needless_traps == 1
+  watcher.unwatch(first)
+  expect trapped_pages(watcher) == []
+}
+
+test "a page that outgrows the registers gives them all up" {
+  var watcher = watcher_for([])
+  _ = watcher.watch(0, 32)
+  _ = watcher.watch(4096, 8)
+  expect trapped_pages(watcher) == [1]
+  _ = watcher.watch(100, 1)
+  expect trapped_pages(watcher) == [0]
+}

@@ -3,7 +3,7 @@
 
 import random
 import watchpoints { Hit, Stop, WatchId, Watcher }
-import watchpoints/hardware { Range }
+import watchpoints/hardware { Range, Span }
 import watchpoints/machine { Instruction, Machine, Operand, Width }
 
 data Watch { id: WatchId, start: Int, size: Int }
@@ -51,6 +51,47 @@ fn number(bytes: [u8]) -> u64 {
   var value = u64(0)
   for byte in reverse bytes { value = value * 256 + u64(byte) }
   value
+}
+
+// Expects the machine to trap every watched byte, and no more pages than it has to.
+fn expect_tight_traps(machine: Machine, watches: [Watch]) {
+  spans = machine.watch_registers.filter_map(span => span)
+  for span in spans { expect not machine.is_page_trapped(span.start / 4096) }
+  for page in 0..memory_size.ceil_div(4096) {
+    needed = plain_spans(watches, page)
+    if machine.is_page_trapped(page) {
+      expect needed.size > 4 - spans.size
+    } else {
+      expect spans.filter(span => span.start / 4096 == page) == needed
+    }
+  }
+}
+
+// Splits a page's watched bytes into spans. It stops at five, which is too many.
+fn plain_spans(watches: [Watch], page: Int) -> List<Span> {
+  var spans = List<Span>(), at = page * 4096
+  while spans.size < 5 {
+    at = watches
+        .filter(watch => watch.start + watch.size > at)
+        .map(watch => max(watch.start, at))
+        .min()
+      else break
+    if at >= (page + 1) * 4096 { break }
+    var size = 8
+    while at % size != 0 or not is_all_watched(watches, at, size) { size /= 2 }
+    spans.push(Range { start: at, end: at + size })
+    at += size
+  }
+
+  spans
+}
+
+fn is_all_watched(watches: [Watch], start: Int, size: Int) -> Bool {
+  for at in start..start + size {
+    if not watches.any(watch => watch.start <= at < watch.start + watch.size) { return false }
+  }
+
+  true
 }
 
 // The last page is only partly in memory.
@@ -102,6 +143,7 @@ test "the watcher stops just where the plain version does, as watches come and g
     }
 
     expect watcher.target.step_count() == model.machine.step_count()
+    expect_tight_traps(watcher.target, model.watches)
   }
 
   expect watcher.target.memory == model.machine.memory
