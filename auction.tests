@@ -25,7 +25,10 @@ fn best_worth(bids: [(Need, u8)], registers: Int) -> Int {
   }
 }
 
-test "the winners fit, and no set that fits is worth more" (bids: List<(Need, u8)>) {
+// The search of every subset is slow on long lists.
+type Bids = List<(Need, u8)> where it.size <= 24
+
+test "the winners fit, and no set that fits is worth more" (bids: Bids) {
   winners = winners_of(bids)
   expect Set.of(winners).size == winners.size
   expect winners.sum(page => Int(bids[page].0)) <= 4
