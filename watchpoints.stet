@@ -6,6 +6,7 @@
 
 pub module
 
+import hint
 import ./coverage { Coverage }
 import ./hardware { Fault, PageNumber, Range, SmallRange, Target, Write }
 import ./planner { Planner }
@@ -33,8 +34,12 @@ BadRange is Shown {
   }
 }
 
-// A trap is needless if its write touched no watched byte.
-pub data Stats { traps: Int = 0, needless_traps: Int = 0 }
+// A trap is needless if its write touched no watched byte. `moves` counts the times that needless
+// traps made a page win registers.
+pub data Stats { traps: Int = 0, needless_traps: Int = 0, moves: Int = 0 }
+
+// How many needless traps it takes for the watcher to reconsider where the registers are.
+pub type RoundSize = Int where 1 <= it < 1 << 32
 
 pub type Watcher<T: Target + Owned> {
   // Between runs, a debugger may read and change the machine's memory and general registers. Its
@@ -49,15 +54,22 @@ pub type Watcher<T: Target + Owned> {
 
   // The pages that the machine's registers cover now, and whose traps are lifted.
   installed: List<PageNumber> = [],
+  traps_per_round: RoundSize,
+  traps_this_round: Int = 0,
+  round_start_step: Int,
 }
 
-pub fn Watcher.new(take target: T) -> Watcher<T> {
-  size = target.memory_size()
+// Takes over a machine's watch registers and page traps. Shorter rounds follow a program's changes
+// sooner, but judge its pages on less evidence. They never affect the hits.
+pub fn Watcher.new(take target: T, traps_per_round: RoundSize = 256) -> Watcher<T> {
+  (size, round_start_step) = (target.memory_size(), target.step_count())
   Watcher {
     target,
     tree: RangeTree.new(),
     coverage: Coverage.new(size),
     planner: Planner.new(size),
+    traps_per_round,
+    round_start_step,
   }
 }
 
@@ -94,7 +106,7 @@ pub fn Watcher.run(edit self, max_steps: Int = Int.max_value()) -> Stop {
         @stats.traps += 1
         if @coverage.has_any(write.range) { return :hits(@complete_hit(write)) }
         @target.step_over()
-        @stats.needless_traps += 1
+        @count_needless_trap(write.range)
       }
       :halted => return :halted
       :faulted(fault) => return :faulted(fault)
@@ -130,6 +142,25 @@ fn bytes_of(value: u64, offset: Int, size: Int) -> u64 {
   require 0 <= offset < 8, 1 <= size <= 8 - offset
 
   (value >> (8 * offset)) & (u64.max_value() >> (64 - 8 * size))
+}
+
+fn Watcher.count_needless_trap(edit self, range: SmallRange) {
+  @stats.needless_traps += 1
+  @planner.blame(range.first_page())
+  if range.last_page() != range.first_page() { @planner.blame(range.last_page()) }
+  @traps_this_round += 1
+  if @traps_this_round == @traps_per_round { @end_round() }
+}
+
+fn Watcher.end_round(edit self) {
+  hint.no_inline()
+  now = @target.step_count()
+  @planner.end_round(now - @round_start_step)
+  (@traps_this_round, @round_start_step) = (0, now)
+
+  moves = @planner.holders.count(page => not @installed.has(page))
+  @stats.moves += moves
+  if moves > 0 or @planner.holders.size != @installed.size { @install_plan() }
 }
 
 // Starts or stops covering the bytes of a range that no watch in the tree has.

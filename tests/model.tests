@@ -129,7 +129,10 @@ fn random_range(edit rng: random.Rng) -> (Int, Int) {
 test "the watcher stops just where the plain version does, as watches come and go" (seed: u32) {
   var rng = random.new(seed)
   machine = random_machine(edit rng)
-  var watcher = Watcher.new(machine), model = Model { machine }
+
+  // With short rounds the registers are always on the move, and with the longest they never are.
+  traps_per_round = [1, 2, 5, 30, 0xffff_ffff][rng.below(5)]
+  var watcher = Watcher.new(machine, traps_per_round), model = Model { machine }
   most_watches = 2 + rng.below(16)
   for _ in 0..150 {
     if rng.chance(0.6) {
@@ -148,4 +151,23 @@ test "the watcher stops just where the plain version does, as watches come and g
 
   expect watcher.target.memory == model.machine.memory
   expect watcher.target.registers == model.machine.registers
+}
+
+test "reassigning registers never changes the list of hits" {
+  var total_moves = 0
+  for seed in 0..20 {
+    var rng = random.new(seed)
+    machine = random_machine(edit rng)
+    var restless = Watcher.new(machine, 1), settled = Watcher.new(machine, 0xffff_ffff)
+    for _ in 0..10 {
+      (start, size) = random_range(edit rng)
+      expect restless.watch(start, size) == settled.watch(start, size)
+    }
+
+    for _ in 0..100 { expect restless.run(50) == settled.run(50) }
+    expect settled.stats.moves == 0
+    total_moves += restless.stats.moves
+  }
+
+  expect total_moves > 1000
 }

@@ -1,0 +1,94 @@
+// Tests that the registers end up where they save the most traps.
+
+import watchpoints { Watcher }
+import watchpoints/machine { Instruction, Machine, Operand }
+
+// Part of a program's loop: it stores to an unwatched byte of a page, this many times.
+data Burst { page: Int, stores: Int }
+
+// Makes a program with an endless loop for each phase, and returns where each loop starts. Page n
+// gets needs[n] watches, each of one span.
+fn watcher_for(needs: [Int], phases: [List<Burst>]) -> (Watcher<Machine>, List<Size>) {
+  var program = List<Instruction>(), starts = List<Size>()
+  for phase in phases {
+    start = program.size
+    for burst in phase {
+      operand = Operand { width: :one, base: 0, offset: i32(burst.page * 4096 + 2000) }
+      program.grow_by(burst.stores, :store(operand, 0))
+    }
+
+    program.push(:jump(start))
+    starts.push(start)
+  }
+
+  // The last page has no watches, so stores to it only pass the time.
+  var watcher = Watcher.new(Machine.new(program, (needs.size + 1) * 4096))
+  for page, need in needs {
+    for i in 0..need { _ = watcher.watch(page * 4096 + 16 * i, 8) }
+  }
+
+  (watcher, starts)
+}
+
+fn bursts(pairs: [(Int, Int)]) -> List<Burst> {
+  pairs.map(((page, stores)) => Burst { page, stores })
+}
+
+fn pages_with_registers(watcher: Watcher<Machine>) -> List<Int> {
+  var pages =
+    watcher.target.watch_registers.filter_map(span => Int((try span).first_page())).sorted()
+  pages.dedup()
+  pages
+}
+
+test "the registers move to the four busy pages, and the needless traps end" {
+  var watcher = watcher_for(List.filled(100, 1), [bursts([(90, 1), (70, 1), (50, 1), (30, 1)])]).0
+  expect pages_with_registers(watcher) == [0, 1, 2, 3]
+  expect watcher.run(10_000) == :out_of_steps
+  expect pages_with_registers(watcher) == [30, 50, 70, 90]
+  expect watcher.stats.needless_traps == 256 and watcher.stats.moves == 4
+}
+
+test "two pages that need two registers each beat a busier one that needs all four" {
+  var watcher = watcher_for([4, 4, 2, 2], [bursts([(1, 6), (2, 5), (3, 5)])]).0
+  _ = watcher.run(300)
+  expect pages_with_registers(watcher) == [2, 3]
+}
+
+test "a page with more spans than there are registers doesn't waste any" {
+  var watcher = watcher_for([4, 5, 4], [bursts([(1, 30), (2, 1)])]).0
+  _ = watcher.run(10_000)
+  expect pages_with_registers(watcher) == [2] and watcher.stats.moves == 1
+}
+
+test "the registers follow a program into its next phase" {
+  var (watcher, starts) = watcher_for([4, 4, 4], [bursts([(1, 9)]), bursts([(2, 9)])])
+  _ = watcher.run(10_000)
+  expect pages_with_registers(watcher) == [1]
+  watcher.target.pc = starts[1]
+  _ = watcher.run(10_000)
+  expect pages_with_registers(watcher) == [2] and watcher.stats.needless_traps <= 3 * 256
+}
+
+test "a page that was once very busy doesn't keep its registers from one that's a little busy" {
+  var (watcher, starts) = watcher_for([4, 4, 4], [bursts([(1, 9)]), bursts([(2, 1), (3, 18)])])
+  _ = watcher.run(10_000)
+  watcher.target.pc = starts[1]
+  _ = watcher.run(200_000)
+  expect pages_with_registers(watcher) == [2]
+}
+
+test "a busy page is seldom given up for a quieter one" {
+  var watcher = watcher_for([4, 4], [bursts([(0, 1), (1, 18)])]).0
+  _ = watcher.run(400_000)
+
+  // With the registers always on page 1, one step in 20 would trap.
+  expect watcher.stats.needless_traps <= 400_000 / 20 * 11 / 10
+}
+
+test "hits don't earn a page registers, since they'd stop the program anyway" {
+  var watcher = watcher_for([4, 0, 4], [bursts([(1, 9), (2, 1)])]).0
+  _ = watcher.watch(4096 + 2000, 1)
+  for _ in 0..3000 { expect watcher.run() is :hits([_]) }
+  expect pages_with_registers(watcher) == [2]
+}
