@@ -1,0 +1,75 @@
+// Times the package with many watches. Each program makes random 8-byte stores.
+
+import random
+import watchpoints { WatchId, Watcher }
+import watchpoints/machine { Machine, Operand }
+
+const megabyte = 1 << 20
+const steps = 60_000_000
+
+// Makes a machine that loops forever, and stores to random words of `region` bytes from `start`.
+// The region is a power of two, and one instruction in six is a store.
+fn scribbler(memory_size: Int, start: Int, region: Int) -> Machine {
+  Machine.new(
+    [
+      :set(1, 6_364_136_223_846_793_005),
+      :set(2, u64(region - 8)),
+      :multiply(0, 0, 1),
+      :add_constant(0, 0, 1),
+      :shift_right(3, 0, 30),
+      :bit_and(3, 3, 2),
+      :store(Operand { width: :eight, base: 3, offset: i32(start) }, 0),
+      :jump(2),
+    ],
+    memory_size,
+  )
+}
+
+fn time_run(title: Str, edit watcher: Watcher<Machine>) {
+  start = Clock.monotonic()
+  var hits = 0
+  while watcher.run(steps - watcher.target.step_count()) is :hits(found) { hits += found.size }
+  elapsed = Clock.monotonic() - start
+  stats = watcher.stats
+  Console.print(
+    "{title}: {per_item(elapsed, steps / 6)} a store, {hits} hits, {stats.needless_traps} needless traps, {stats.moves} moves"
+  )
+}
+
+fn per_item(elapsed: Duration, count: Int) -> Text {
+  "{(elapsed.float_seconds() * 1e9 / F64(count)).to_fixed(0)} ns"
+}
+
+// Watches 8 bytes in every `stride`, and runs a program that stores to part of memory.
+fn time_watches(title: Str, watches: Int, stride: Int, start: Int, region: Int) {
+  var watcher = Watcher.new(scribbler(64 * megabyte, start, region))
+  for i in 0..watches { _ = watcher.watch(i * stride, 8) }
+  time_run(title, edit watcher)
+}
+
+// Adds watches at random in the largest memory, and then removes them in a random order.
+fn time_edits(watches: Int, size: Int, region: Int) {
+  var rng = random.new(1), watcher = Watcher.new(Machine.new([], 1 << 32)), ids = List<WatchId>()
+  start = Clock.monotonic()
+  for _ in 0..watches { ids.push(watcher.watch(rng.below(region - size + 1), size)) }
+  middle = Clock.monotonic()
+  rng.shuffle(edit ids)
+  for id in ids { watcher.unwatch(id) }
+  Console.print(
+    "{watches} watches of {size} bytes in {region / megabyte} MB: {per_item(middle - start, watches)} to add, {per_item(Clock.monotonic() - middle, watches)} to remove"
+  )
+}
+
+fn main() {
+  time_watches("no watches, 4 busy pages", 0, 0, megabyte, 16_384)
+  time_watches("no watches, every page busy", 0, 0, 0, 64 * megabyte)
+  time_watches("16,384 watches, 4 busy pages", 16_384, 4096, megabyte, 16_384)
+  time_watches("16,384 watches, 256 busy pages", 16_384, 4096, megabyte, megabyte)
+  time_watches("16,384 watches, every page busy", 16_384, 4096, 0, 64 * megabyte)
+  time_watches("16,384 watches, every store a hit", 16_384, 8, 0, 131_072)
+  time_watches("1,048,576 watches, every page busy", 1 << 20, 64, 0, 64 * megabyte)
+  time_edits(10_000, 8, 64 * megabyte)
+  time_edits(1_000_000, 8, 1 << 32)
+  time_edits(100_000, 16 * megabyte, 64 * megabyte)
+  time_edits(1, 1 << 32, 1 << 32)
+}
