@@ -43,7 +43,10 @@ pub fn Range.first_page(self) -> PageNumber { @start / page_size }
 
 pub fn Range.last_page(self) -> PageNumber { (@end - 1) / page_size }
 
-pub fn Range.overlaps(self, other: Range) -> Bool { @start < other.end and other.start < @end }
+pub fn Range.overlaps(self, other: Range) -> Bool {
+  // With `and`, the first test would be a branch that's hard to predict.
+  (@start < other.end) & (other.start < @end)
+}
 
 // Returns the bytes that are in both ranges.
 pub fn Range.intersection(self, other: Range) -> Range {
