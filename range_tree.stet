@@ -62,6 +62,7 @@ pub fn RangeTree.each_gap(self, range: Range, visit: fn(Range)) {
   }
 }
 
+// allow(may-not-terminate): each call goes one level down a balanced tree.
 fn RangeTree.visit_below(self, top: Link, range: Range, visit: fn(Entry)) {
   var link = top
   while @nodes[link].highest_end > range.start {
@@ -82,6 +83,7 @@ fn Entry.is_before(self, other: Entry) -> Bool {
 }
 
 // This and the functions below return the new top of the subtree that they change.
+// allow(may-not-terminate): each call goes one level down a balanced tree.
 fn RangeTree.insert_below(edit self, top: Link, leaf: Link) -> Link {
   if top == nil { return leaf }
   node = @nodes[top]
@@ -92,6 +94,7 @@ fn RangeTree.insert_below(edit self, top: Link, leaf: Link) -> Link {
   }
 }
 
+// allow(may-not-terminate): each call goes one level down a balanced tree.
 fn RangeTree.remove_below(edit self, top: Link, entry: Entry) -> Link {
   if top == nil { panic("only an entry that's in the tree is removed") }
   node = @nodes[top]
@@ -110,6 +113,7 @@ fn RangeTree.remove_below(edit self, top: Link, entry: Entry) -> Link {
 }
 
 // Returns a subtree's first node, and the top of what's left without it.
+// allow(may-not-terminate): each call goes one level down a balanced tree.
 fn RangeTree.detach_first(edit self, top: Link) -> (Link, Link) {
   node = @nodes[top]
   if node.left == nil { return (top, node.right) }
