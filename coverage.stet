@@ -19,9 +19,27 @@ pub fn Coverage.new(memory_size: MemorySize) -> Coverage {
   }
 }
 
+spec fn Coverage.is_watched(self, address: Int) -> Bool {
+  0 <= address < 8 * @bits.size and ((@bits[address / 8] >> (address % 8)) & 1) == 1
+}
+
 // Whether any of these bytes is watched.
 pub fn Coverage.has_any(self, range: SmallRange) -> Bool {
-  (u64(@bits.load_le16(range.start / 8)) & bit_run(range.start % 8, range.size())) != 0
+  claim result == any i in 0..8 { i < range.size() and @is_watched(range.start + i) }
+
+  (at, offset) = (range.start / 8, range.start % 8)
+  window = u64(@bits.load_le16(at))
+  prove every i in 0..8 { has_bit(window, i) == @is_watched(8 * at + i) }
+  prove every i in 8..16 { has_bit(window, i) == @is_watched(8 * at + i) }
+  prove every i in 0..8 { has_bit(window, offset + i) == @is_watched(range.start + i) }
+  has_any_bit(window, offset, range.size())
+}
+
+fn has_any_bit(bits: u64, offset: Int, size: Int) -> Bool {
+  require 0 <= offset < 8, 1 <= size <= 8
+  claim result == any i in 0..8 { i < size and has_bit(bits, offset + i) }
+
+  (bits & bit_run(offset, size)) != 0
 }
 
 pub fn Coverage.set(edit self, range: Range, is_watched: Bool) {
@@ -85,6 +103,31 @@ fn span_size(watched: u64, offset: Int) -> Int {
   if has_bit(full.eights, offset) { return 8 }
   if has_bit(full.fours, offset) { return 4 }
   if has_bit(full.twos, offset) { 2 } else { 1 }
+}
+
+// Whether the span that starts at `start`, if there is one, has the byte at `offset`.
+fn is_in_span(watched: u64, start: Int, offset: Int) -> Bool {
+  require 0 <= start < 64, 0 <= offset < 64
+
+  has_bit(span_starts(watched), start) and start <= offset < start + span_size(watched, start)
+}
+
+pub proof fn spans_are_exact(watched: u64, offset: Int, start: Int, other_start: Int) {
+  require 0 <= offset < 64, 0 <= start < 64, 0 <= other_start < 64
+
+  // Each span is one that a register can hold.
+  claim span_size(watched, start) is 1 | 2 | 4 | 8
+  claim (start & (span_size(watched, start) - 1)) == 0
+
+  // A watched byte is in a span, a neighbor is in none, and no byte is in two.
+  claim if has_bit(watched, offset) {
+    any first in 0..64 { is_in_span(watched, first, offset) }
+  }
+
+  claim if is_in_span(watched, start, offset) { has_bit(watched, offset) }
+  claim if is_in_span(watched, start, offset) and is_in_span(watched, other_start, offset) {
+    start == other_start
+  }
 }
 
 fn has_bit(bits: u64, offset: Int) -> Bool {

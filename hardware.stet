@@ -43,7 +43,14 @@ pub fn Range.first_page(self) -> PageNumber { @start / page_size }
 
 pub fn Range.last_page(self) -> PageNumber { (@end - 1) / page_size }
 
+pub spec fn Range.has(self, address: Int) -> Bool { @start <= address < @end }
+
 pub fn Range.overlaps(self, other: Range) -> Bool {
+  claim result == any address: Int { @has(address) and other.has(address) }
+
+  spec first = max(@start, other.start)
+  prove if @start < other.end and other.start < @end { @has(first) and other.has(first) }
+
   // With `and`, the first test would be a branch that's hard to predict.
   (@start < other.end) & (other.start < @end)
 }
@@ -51,6 +58,9 @@ pub fn Range.overlaps(self, other: Range) -> Bool {
 // Returns the bytes that are in both ranges.
 pub fn Range.intersection(self, other: Range) -> Range {
   require @overlaps(other)
+  claim every address: Int {
+    result.has(address) == (@has(address) and other.has(address))
+  }
 
   Range { start: max(@start, other.start), end: min(@end, other.end) }
 }

@@ -140,6 +140,9 @@ fn Watcher.complete_hit(edit self, write: Write) -> List<Hit> {
 // Returns `size` bytes of a little-endian number, starting at byte `offset`.
 fn bytes_of(value: u64, offset: Int, size: Int) -> u64 {
   require 0 <= offset < 8, 1 <= size <= 8 - offset
+  claim every i in 0..8 {
+    u8.wrap(result >> (8 * i)) == if i < size { u8.wrap(value >> (8 * (offset + i))) } else { 0 }
+  }
 
   (value >> (8 * offset)) & (u64.max_value() >> (64 - 8 * size))
 }
