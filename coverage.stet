@@ -11,6 +11,8 @@ const blocks_per_page = page_size / block_size
 pub type Coverage { bits: List<u8>, span_counts: List<u16> }
 
 pub fn Coverage.new(memory_size: MemorySize) -> Coverage {
+  claim every address: Int { not result.is_watched(address) }
+
   pages = hardware.page_count(memory_size)
   Coverage {
     // The extra byte lets has_any load two at the very end of memory.
@@ -43,22 +45,67 @@ fn has_any_bit(bits: u64, offset: Int, size: Int) -> Bool {
 }
 
 pub fn Coverage.set(edit self, range: Range, is_watched: Bool) {
+  claim every address: Int {
+    @is_watched(address)
+      == if range.has(address) { is_watched } else { (old self).is_watched(address) }
+  }
+
   var at: MemorySize = range.start
   while at < range.end {
-    (block, offset) = (at / block_size, at % block_size)
-    size = min(range.end - at, block_size - offset)
-    before = @bits.load_le64(block * 8)
-    after = if is_watched {
-      before | bit_run(offset, size)
-    } else {
-      before & ~bit_run(offset, size)
+    invariant range.start <= at <= range.end
+    invariant every address: Int {
+      @is_watched(address)
+        == if range.start <= address < at { is_watched } else { (old self).is_watched(address) }
     }
 
-    @bits.store_le64(block * 8, after)
-    edit count = @span_counts[at / page_size]
-    count = u16(Int(count) + span_starts(after).count_ones() - span_starts(before).count_ones())
+    (block, offset) = (at / block_size, at % block_size)
+    size = min(range.end - at, block_size - offset)
+    @set_in_block(block, offset, size, is_watched)
     at += size
   }
+}
+
+fn Coverage.set_in_block(edit self, block: Int, offset: Int, size: Int, is_watched: Bool) {
+  require 0 <= offset < 64, 1 <= size <= 64 - offset
+  claim every address: Int {
+    @is_watched(address)
+      == if offset <= address - block * block_size < offset + size {
+        is_watched
+      } else {
+        (old self).is_watched(address)
+      }
+  }
+
+  before = @load_block(block)
+  after = with_run(before, offset, size, is_watched)
+  @bits.store_le64(block * 8, after)
+  prove @load_block(block) == after
+  edit count = @span_counts[block / blocks_per_page]
+  count = u16(Int(count) + span_starts(after).count_ones() - span_starts(before).count_ones())
+}
+
+fn Coverage.load_block(self, block: Int) -> u64 {
+  claim every address in block * block_size..(block + 1) * block_size {
+    has_bit(result, address - block * block_size) == @is_watched(address)
+  }
+
+  bits = @bits.load_le64(block * 8)
+  prove every i in 0..8 { u8.wrap(bits >> (8 * i)) == @bits[block * 8 + i] }
+  prove every i in 0..64 {
+    has_bit(bits, i) == (((u8.wrap(bits >> (8 * (i / 8))) >> (i % 8)) & 1) == 1)
+  }
+
+  prove every i in 0..64 { has_bit(bits, i) == @is_watched(block * block_size + i) }
+  bits
+}
+
+fn with_run(bits: u64, offset: Int, size: Int, value: Bool) -> u64 {
+  require 0 <= offset < 64, 1 <= size <= 64 - offset
+  claim every i in 0..64 {
+    has_bit(result, i) == if offset <= i < offset + size { value } else { has_bit(bits, i) }
+  }
+
+  if value { bits | bit_run(offset, size) } else { bits & ~bit_run(offset, size) }
 }
 
 // How many watch registers it would take to cover a page's watched bytes.
@@ -67,7 +114,7 @@ pub fn Coverage.span_count(self, page: PageNumber) -> Int { @span_counts[page] }
 // Visits those spans, in order.
 pub fn Coverage.each_span(self, page: PageNumber, visit: fn(Span)) {
   for block in page * blocks_per_page..(page + 1) * blocks_per_page {
-    watched = @bits.load_le64(block * 8)
+    watched = @load_block(block)
     if watched == 0 { continue }
     var starts = span_starts(watched)
     while starts != 0 {

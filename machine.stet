@@ -56,6 +56,13 @@ pub type Machine {
   // is on the page, and trap_flag is set if the whole page is trapped.
   page_flags: List<u8>,
 } where memory.size <= hardware.address_space
+  // A page whose flags are 0 has no register on it, so a store there needs no other test.
+  claim every index in 0..hardware.register_count {
+    if @watch_registers[index] is some(span) {
+      span.first_page() < @page_flags.size
+        and (@page_flags[span.first_page()] & (u8(1) << index)) != 0
+    }
+  }
 
 // Makes a machine whose memory and registers are all zero.
 pub fn Machine.new(take program: List<Instruction>, memory_size: MemorySize) -> Machine {
@@ -113,6 +120,13 @@ pub Machine is Target {
 
 // Whether a store to these bytes traps.
 fn Machine.traps(self, range: SmallRange) -> Bool {
+  claim result
+    == (@is_page_trapped(range.first_page())
+      or @is_page_trapped(range.last_page())
+      or any index in 0..hardware.register_count {
+        @watch_registers[index] is some(span) and span.overlaps(range)
+      })
+
   flags = @page_flags[range.first_page()] | @page_flags[range.last_page()]
   if flags == 0 { return false }
   (flags & trap_flag) != 0
