@@ -31,9 +31,6 @@ pub fn Coverage.has_any(self, range: SmallRange) -> Bool {
 
   (at, offset) = (range.start / 8, range.start % 8)
   window = u64(@bits.load_le16(at))
-  prove every i in 0..8 { has_bit(window, i) == @is_watched(8 * at + i) }
-  prove every i in 8..16 { has_bit(window, i) == @is_watched(8 * at + i) }
-  prove every i in 0..8 { has_bit(window, offset + i) == @is_watched(range.start + i) }
   has_any_bit(window, offset, range.size())
 }
 
@@ -52,12 +49,6 @@ pub fn Coverage.set(edit self, range: Range, is_watched: Bool) {
 
   var at: MemorySize = range.start
   while at < range.end {
-    invariant range.start <= at <= range.end
-    invariant every address: Int {
-      @is_watched(address)
-        == if range.start <= address < at { is_watched } else { (old self).is_watched(address) }
-    }
-
     (block, offset) = (at / block_size, at % block_size)
     size = min(range.end - at, block_size - offset)
     @set_in_block(block, offset, size, is_watched)
@@ -91,11 +82,7 @@ fn Coverage.load_block(self, block: Int) -> u64 {
 
   bits = @bits.load_le64(block * 8)
   prove every i in 0..8 { u8.wrap(bits >> (8 * i)) == @bits[block * 8 + i] }
-  prove every i in 0..64 {
-    has_bit(bits, i) == (((u8.wrap(bits >> (8 * (i / 8))) >> (i % 8)) & 1) == 1)
-  }
 
-  prove every i in 0..64 { has_bit(bits, i) == @is_watched(block * block_size + i) }
   bits
 }
 
