@@ -6,7 +6,6 @@
 
 pub module
 
-import hint
 import ./coverage { Coverage }
 import ./hardware { Fault, PageNumber, Range, SmallRange, Target, Write }
 import ./planner { Planner }
@@ -156,7 +155,6 @@ fn Watcher.count_needless_trap(edit self, range: SmallRange) {
 }
 
 fn Watcher.end_round(edit self) {
-  hint.no_inline()
   now = @target.step_count()
   @planner.end_round(now - @round_start_step)
   (@traps_this_round, @round_start_step) = (0, now)
