@@ -159,9 +159,10 @@ fn Watcher.end_round(edit self) {
   @planner.end_round(now - @round_start_step)
   (@traps_this_round, @round_start_step) = (0, now)
 
+  // A page only loses its registers if another page wins them.
   moves = @planner.holders.count(page => not @installed.has(page))
   @stats.moves += moves
-  if moves > 0 or @planner.holders.size != @installed.size { @install_plan() }
+  if moves > 0 { @install_plan() }
 }
 
 // Starts or stops covering the bytes of a range that no watch in the tree has.
