@@ -92,3 +92,11 @@ test "hits don't earn a page registers, since they'd stop the program anyway" {
   for _ in 0..3000 { expect watcher.run() is :hits([_]) }
   expect pages_with_registers(watcher) == [2]
 }
+
+test "a write across two pages counts against both" {
+  operand = Operand { width: :two, base: 0, offset: 3 * 4096 - 1 }
+  var watcher = Watcher.new(Machine.new([:store(operand, 0), :jump(0)], 4 * 4096))
+  for page in 0..4 { _ = watcher.watch(page * 4096 + 64, 16) }
+  _ = watcher.run(10_000)
+  expect pages_with_registers(watcher) == [2, 3] and watcher.stats.needless_traps == 256
+}

@@ -1,0 +1,49 @@
+// Each of its pages needs all four registers, and page 0 holds them.
+fn planner_of(pages: Int) -> Planner {
+  var planner = Planner.new(pages * 4096)
+  for page in 0..pages { planner.set_span_count(page, 4) }
+  planner.give_out_spares()
+  planner
+}
+
+fn Planner.play_round(edit self, traps: [(Int, Int)]) {
+  for (page, count) in traps {
+    for _ in 0..count { @blame(page) }
+  }
+
+  @end_round(1000)
+}
+
+test "the registers stay put if no other page would gain from them" {
+  var planner = planner_of(3)
+  for _ in 0..3 {
+    planner.play_round([])
+    expect planner.holders == [0]
+  }
+}
+
+test "a page's traps from long ago don't win it the registers" {
+  var planner = planner_of(3)
+  planner.play_round([(1, 400), (2, 300)])
+  expect planner.holders == [1]
+  for _ in 0..10 { planner.play_round([]) }
+  planner.play_round([(2, 1)])
+  expect planner.holders == [1]
+}
+
+test "a page keeps its registers when its watches change but still fit" {
+  var planner = planner_of(3)
+  planner.play_round([(2, 10)])
+  planner.set_span_count(2, 3)
+  planner.set_span_count(2, 4)
+  planner.give_out_spares()
+  expect planner.holders == [2]
+}
+
+test "a page whose watches go or outgrow the registers during a round doesn't win any" {
+  var planner = planner_of(2)
+  planner.blame(1)
+  planner.set_span_count(1, each(0, 5))
+  planner.end_round(10)
+  expect planner.holders == [0]
+}
