@@ -15,3 +15,12 @@
 5. Watching doesn't change what my program computes.
 6. Removing a watch ends its hits, and leaves my other watches as they were.
 7. The four registers go to the pages that cause the most needless traps.
+
+## Other rules
+- A run stops just after the write, and returns all of that write's hits together, in the order that
+  their watches were added.
+- Two watches on the same bytes are separate, and each gets its own hit. An id is never reused.
+- Reads, and a debugger's own `poke`, are never hits.
+- A store that's even partly outside memory faults. It writes nothing, and isn't a hit.
+- Only needless traps earn a page registers. Hits don't, since they'd stop the program anyway.
+- No page is trapped while there are enough idle registers to cover it, and a tie never moves them.
