@@ -1,57 +1,10 @@
-// Compares the watcher with a plain version, which has no traps. It takes one step at a time, and
-// checks every byte of each store against every watch.
+// Compares the watcher on the package's machine with the plain version, on drawn programs.
 
 import random
-import watchpoints { Hit, Stop, WatchId, Watcher }
+import watchpoints { Watcher }
 import watchpoints/hardware { Range, Span }
 import watchpoints/machine { Instruction, Machine, Operand, Width }
-
-data Watch { id: WatchId, start: Int, size: Int }
-
-type Model { machine: Machine, watches: List<Watch> = [] }
-
-fn Model.run(edit self, max_steps: Int) -> Stop {
-  for _ in 0..max_steps {
-    instruction = @machine.pc
-    addresses = @addresses_to_be_written()
-    before = addresses.map(at => @machine.memory[at])
-    match @machine.resume(@machine.step_count() + 1) {
-      :out_of_steps => {}
-      :halted => return :halted
-      :faulted(fault) => return :faulted(fault)
-      :trapped(_) => panic("the model sets no traps")
-    }
-
-    var hits = List<Hit>()
-    for watch in @watches {
-      shared = addresses.filter(at => watch.start <= at < watch.start + watch.size)
-      if shared.is_empty() { continue }
-      hits.push(Hit {
-        watch: watch.id,
-        instruction,
-        range: Range { start: shared[0], end: shared[0] + shared.size },
-        old_value: number(shared.map(at => before[at - addresses[0]])),
-        new_value: number(shared.map(at => @machine.memory[at])),
-      })
-    }
-
-    if not hits.is_empty() { return :hits(hits) }
-  }
-
-  :out_of_steps
-}
-
-// The programs here keep register 0 at zero, and only store relative to it.
-fn Model.addresses_to_be_written(self) -> List<Int> {
-  :store(operand, _) = @machine.program[@machine.pc] else return []
-  List.filled_by(operand.width.size, i => Int(operand.offset) + i)
-}
-
-fn number(bytes: [u8]) -> u64 {
-  var value = u64(0)
-  for byte in reverse bytes { value = value * 256 + u64(byte) }
-  value
-}
+import ./plain { Model, Watch }
 
 // Expects the machine to trap every watched byte, and no more pages than it has to.
 fn expect_tight_traps(machine: Machine, watches: [Watch]) {
@@ -132,7 +85,8 @@ test "the watcher stops just where the plain version does, as watches come and g
 
   // With short rounds the registers are always on the move, and with the longest they never are.
   traps_per_round = [1, 2, 5, 30, 0xffff_ffff][rng.below(5)]
-  var watcher = Watcher.new(machine, traps_per_round), model = Model { machine }
+  var watcher = Watcher.new(machine, traps_per_round)
+  var model = Model { program: machine.program, memory: List.filled(memory_size, u8(0)) }
   most_watches = 2 + rng.below(16)
   for _ in 0..150 {
     if rng.chance(0.6) {
@@ -145,12 +99,12 @@ test "the watcher stops just where the plain version does, as watches come and g
       expect watcher.unwatch(model.watches.remove(rng.below(model.watches.size)).id)
     }
 
-    expect watcher.target.step_count() == model.machine.step_count()
+    expect watcher.target.step_count() == model.steps
     expect_tight_traps(watcher.target, model.watches)
   }
 
-  expect watcher.target.memory == model.machine.memory
-  expect watcher.target.registers == model.machine.registers
+  expect watcher.target.memory == model.memory
+  expect watcher.target.registers == model.registers
 }
 
 test "reassigning registers never changes the list of hits" {

@@ -1,0 +1,102 @@
+// A plain version of the machine and the watcher together, which shares no code with them. It has
+// no traps. It takes one step at a time, and checks every byte of each store against every watch.
+
+import watchpoints { Hit, Stop, WatchId }
+import watchpoints/hardware { Range }
+import watchpoints/machine { Instruction, Operand, Width }
+
+pub data Watch { id: WatchId, start: Int, size: Int }
+
+pub data Model {
+  program: List<Instruction>,
+  memory: List<u8>,
+  registers: [u64; 16] = [0; 16],
+  pc: Size = 0,
+  steps: Int = 0,
+  watches: List<Watch> = [],
+}
+
+pub fn Model.run(edit self, max_steps: Int) -> Stop {
+  for _ in 0..max_steps {
+    if @step() is some(stop) { return stop }
+  }
+
+  :out_of_steps
+}
+
+pub fn Model.poke(edit self, addresses: [Int], value: u64) {
+  for i, at in addresses { @memory[at] = value.le_bytes()[i] }
+}
+
+fn Model.step(edit self) -> Stop? {
+  if @pc >= @program.size { return :faulted(:no_instruction(@pc)) }
+  before = @registers
+  var next: Size = @pc + 1, hits = List<Hit>()
+  match @program[@pc] {
+    :set(to, value) => @registers[to] = value
+    :add(to, a, b) => @registers[to] = before[a] +% before[b]
+    :add_constant(to, a, n) => @registers[to] = u64.wrap(i128(before[a]) + n)
+    :multiply(to, a, b) => @registers[to] = before[a] *% before[b]
+    :bit_and(to, a, b) => @registers[to] = before[a] & before[b]
+    :bit_xor(to, a, b) => @registers[to] = before[a] ^ before[b]
+    :shift_right(to, a, bits) => @registers[to] = before[a] / (u64(1) << bits)
+    :load(to, from) => {
+      addresses = @addresses(from) else return :faulted(:bad_address(@first_address(from)))
+      @registers[to] = number(addresses.map(at => @memory[at]))
+    }
+    :store(to, from) => {
+      addresses = @addresses(to) else return :faulted(:bad_address(@first_address(to)))
+      hits = @store(addresses, before[from])
+    }
+    :jump(to) => next = to
+    :jump_if_less(to, a, b) => if before[a] < before[b] { next = to }
+    :halt => return :halted
+  }
+
+  (@pc, @steps) = (next, @steps + 1)
+  if hits.is_empty() { none } else { :hits(hits) }
+}
+
+fn Model.store(edit self, addresses: [Int], value: u64) -> List<Hit> {
+  before = addresses.map(at => @memory[at])
+  @poke(addresses, value)
+
+  var hits = List<Hit>()
+  for watch in @watches {
+    shared = addresses.filter(at => watch.start <= at < watch.start + watch.size)
+    if shared.is_empty() { continue }
+    hits.push(Hit {
+      watch: watch.id,
+      instruction: @pc,
+      range: Range { start: shared[0], end: shared[0] + shared.size },
+      old_value: number(shared.map(at => before[at - addresses[0]])),
+      new_value: number(shared.map(at => @memory[at])),
+    })
+  }
+
+  hits
+}
+
+fn Model.first_address(self, operand: Operand) -> u64 {
+  u64.wrap(i128(@registers[operand.base]) + operand.offset)
+}
+
+// Returns the address of each of an operand's bytes, or none if any is outside memory.
+fn Model.addresses(self, operand: Operand) -> List<Int>? {
+  first = @first_address(operand)
+  if i128(first) + byte_count(operand.width) > @memory.size { return none }
+  List.filled_by(byte_count(operand.width), i => Int(first) + i)
+}
+
+table byte_count(width: Width) -> Int {
+  :one   => 1
+  :two   => 2
+  :four  => 4
+  :eight => 8
+}
+
+fn number(bytes: [u8]) -> u64 {
+  var value = u64(0)
+  for byte in reverse bytes { value = value * 256 + u64(byte) }
+  value
+}
