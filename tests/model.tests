@@ -1,7 +1,7 @@
 // Compares the watcher on the package's machine with the plain version, on drawn programs.
 
 import random
-import watchpoints { Watcher }
+import watchpoints { Stop, Watcher }
 import watchpoints/hardware { Range, Span }
 import watchpoints/machine { Instruction, Machine, Operand, Width }
 import ./plain { Model, Watch }
@@ -66,6 +66,46 @@ fn random_machine(edit rng: random.Rng) -> Machine {
   Machine.new(program, memory_size)
 }
 
+// Makes a program that goes round a loop a few times, and then halts or runs off its end. What it
+// loads decides what it stores, where, and which instructions it skips. Some addresses fault.
+fn computing_machine(edit rng: random.Rng) -> Machine {
+  (zero, value, factor, address, mask, loaded) = (u8(0), u8(1), u8(2), u8(3), u8(4), u8(5))
+  passes = u8(15)
+
+  // The mask picks one of eight pages, and one of its first 16 bytes.
+  var program: List<Instruction> = [
+    :set(factor, rng.next() | 1),
+    :set(mask, 0x700f),
+    :set(passes, u64(1 + rng.below(8))),
+  ]
+  top = program.size
+  for _ in 0..1 + rng.below(20) {
+    width = Width.all[rng.below(4)]
+    fixed = Operand { width, base: zero, offset: i32(random_address(edit rng)) }
+    offset = if rng.chance(0.9) { 4096 - rng.below(16) } else { rng.below(4120) - 4096 }
+    computed = Operand { width, base: address, offset: i32(offset) }
+    operand = if rng.chance(0.3) { fixed } else { computed }
+    program.append(match rng.below(8) {
+      0 => [:load(loaded, operand), :bit_xor(value, value, loaded)]
+      1 => [:load(address, operand), :bit_and(address, address, mask), :store(computed, value)]
+      2 => [:jump_if_less(program.size + 2, loaded, value), :store(operand, address)]
+      3 => [:add(value, value, factor), :store(operand, value)]
+      else => [
+        :add_constant(value, value, rng.below(200) - 100),
+        :multiply(value, value, factor),
+        :shift_right(address, value, u8(rng.below(50))),
+        :bit_and(address, address, mask),
+        :store(operand, value),
+      ]
+    })
+  }
+
+  program.push(:add_constant(passes, passes, -1))
+  program.push(:jump_if_less(top, zero, passes))
+  if rng.chance(0.8) { program.push(:halt) }
+  Machine.new(program, memory_size)
+}
+
 // Returns a start and a size. Many are a single span, so that their pages can have registers.
 fn random_range(edit rng: random.Rng) -> (Int, Int) {
   start = random_address(edit rng)
@@ -79,19 +119,43 @@ fn random_range(edit rng: random.Rng) -> (Int, Int) {
   }
 }
 
-test "the watcher stops just where the plain version does, as watches come and go" (seed: u32) {
-  var rng = random.new(seed)
-  machine = random_machine(edit rng)
+// Makes one of the changes that a debugger may make between runs, to both versions.
+fn meddle(edit rng: random.Rng, edit machine: Machine, edit model: Model) {
+  value = rng.next()
+  match rng.below(4) {
+    0 => (machine.registers[1], model.registers[1]) = (value, value)
+    1 => {
+      pc = rng.below(model.program.size)
+      (machine.pc, model.pc) = (pc, pc)
+    }
+    else => {
+      (start, size) = (random_address(edit rng), 1 + rng.below(8))
+      machine.poke(Range { start, end: start + size }, value)
+      model.poke(List.filled_by(size, i => start + i), value)
+    }
+  }
+}
 
+// Takes both versions through a drawn debugging session, and returns the stops that they agreed on.
+fn compare_session(edit rng: random.Rng, machine: Machine) -> List<Stop> {
   // With short rounds the registers are always on the move, and with the longest they never are.
   traps_per_round = [1, 2, 5, 30, 0xffff_ffff][rng.below(5)]
-  var watcher = Watcher.new(machine, traps_per_round)
+  var watcher = Watcher.new(machine, traps_per_round), stops = List<Stop>()
   var model = Model { program: machine.program, memory: List.filled(memory_size, u8(0)) }
   most_watches = 2 + rng.below(16)
   for _ in 0..150 {
+    if rng.chance(0.2) { meddle(edit rng, edit watcher.target, edit model) }
     if rng.chance(0.6) {
       max_steps = rng.below(60)
-      expect watcher.run(max_steps) == model.run(max_steps)
+      stop = watcher.run(max_steps)
+      expect stop == model.run(max_steps)
+
+      // A program that has ended is usually started again, and is otherwise asked to go on.
+      if stop is :halted | :faulted(_) and rng.chance(0.8) {
+        (watcher.target.pc, model.pc) = (0, 0)
+      }
+
+      stops.push(stop)
     } else if rng.below(most_watches) >= model.watches.size {
       (start, size) = random_range(edit rng)
       model.watches.push(Watch { id: watcher.watch(start, size), start, size })
@@ -99,12 +163,40 @@ test "the watcher stops just where the plain version does, as watches come and g
       expect watcher.unwatch(model.watches.remove(rng.below(model.watches.size)).id)
     }
 
-    expect watcher.target.step_count() == model.steps
+    expect watcher.target.step_count() == model.steps and watcher.target.pc == model.pc
+    expect watcher.target.registers == model.registers
     expect_tight_traps(watcher.target, model.watches)
   }
 
   expect watcher.target.memory == model.memory
-  expect watcher.target.registers == model.registers
+  stops
+}
+
+test "the watcher stops just where the plain version does, as watches come and go" (seed: u32) {
+  var rng = random.new(seed)
+  machine = random_machine(edit rng)
+  _ = compare_session(edit rng, machine)
+}
+
+test "they also agree on programs that load, compute addresses, halt and fault" (seed: u32) {
+  var rng = random.new(seed)
+  machine = computing_machine(edit rng)
+  _ = compare_session(edit rng, machine)
+}
+
+test "those programs stop in every way, and often for hits" {
+  var stops = List<Stop>()
+  for seed in 0..20 {
+    var rng = random.new(seed)
+    machine = computing_machine(edit rng)
+    stops.append(compare_session(edit rng, machine))
+  }
+
+  expect stops.count(stop => stop is :hits(_)) > 300
+  expect stops.any(stop => stop is :hits([_, _, ..]))
+  expect stops.has(:halted) and stops.has(:out_of_steps)
+  expect stops.any(stop => stop is :faulted(:bad_address(_)))
+  expect stops.any(stop => stop is :faulted(:no_instruction(_)))
 }
 
 test "reassigning registers never changes the list of hits" {
