@@ -23,4 +23,6 @@
 - Reads, and a debugger's own `poke`, are never hits.
 - A store that's even partly outside memory faults. It writes nothing, and isn't a hit.
 - Only needless traps earn a page registers. Hits don't, since they'd stop the program anyway.
+- A needless write across two pages counts against both. It counts against neither if the registers
+  can't cover both at once, since it would trap wherever they were.
 - No page is trapped while there are enough idle registers to cover it, and a tie never moves them.

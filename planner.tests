@@ -47,3 +47,22 @@ test "a page whose watches go or outgrow the registers during a round doesn't wi
   planner.end_round(10)
   expect planner.holders == [0]
 }
+
+test "a page that has gone quiet never gets its heat back, however long it waits" {
+  var planner = planner_of(3)
+  planner.play_round([(1, 400), (2, 300)])
+  for _ in 0..each(10..140) { planner.play_round([]) }
+  planner.set_span_count(1, 0)
+  planner.play_round([(0, 2), (2, 1)])
+  expect planner.holders == [0]
+}
+
+test "a steady page beats one that's a little busier for a single round" {
+  var planner = planner_of(4)
+  planner.play_round([(1, 700), (2, 300)])
+  planner.play_round([(2, 300)])
+  expect planner.holders == [1]
+  planner.set_span_count(1, 0)
+  planner.play_round([(2, 300), (3, 400)])
+  expect planner.holders == [2]
+}

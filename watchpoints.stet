@@ -148,8 +148,15 @@ fn bytes_of(value: u64, offset: Int, size: Int) -> u64 {
 
 fn Watcher.count_needless_trap(edit self, range: SmallRange) {
   @stats.needless_traps += 1
-  @planner.blame(range.first_page())
-  if range.last_page() != range.first_page() { @planner.blame(range.last_page()) }
+  (first, last) = (range.first_page(), range.last_page())
+  if first == last {
+    @planner.blame(first)
+  } else if @coverage.span_count(first) + @coverage.span_count(last) <= hardware.register_count {
+    // Unless the registers can cover both pages at once, this write traps wherever they are.
+    @planner.blame(first)
+    @planner.blame(last)
+  }
+
   @traps_this_round += 1
   if @traps_this_round == @traps_per_round { @end_round() }
 }
