@@ -2,13 +2,32 @@
 // one load, however many watches there are. It also splits the watched bytes into the fewest spans
 // that cover exactly them, so watches that touch or overlap share their spans.
 
-import ./hardware { MemorySize, PageNumber, Range, SmallRange, Span, page_size }
+part proofs/coverage
+
+import ./hardware { Address, MemorySize, PageNumber, Range, SmallRange, Span, page_size }
 
 // The bits are mostly handled a u64 at a time. The 64 bytes of memory that one covers are a block.
 const block_size = 64
 const blocks_per_page = page_size / block_size
 
 pub type Coverage { bits: List<u8>, span_counts: List<u16> }
+  claim @bits.size == @span_counts.size * (page_size / 8) + 1
+  claim every page, count in @span_counts {
+    count == spans_in(@bits, page * blocks_per_page, (page + 1) * blocks_per_page)
+  }
+
+// How many spans there are in a run of blocks.
+spec fn spans_in(bits: [u8], first: Int, end: Int) -> Int {
+  range_list(first, end).sum(block => spans_in_block(bits, block))
+}
+
+spec fn spans_in_block(bits: [u8], block: Int) -> Int {
+  if 0 <= block * 8 <= bits.size - 8 {
+    span_starts(bits.load_le64(block * 8)).count_ones()
+  } else {
+    0
+  }
+}
 
 pub fn Coverage.new(memory_size: MemorySize) -> Coverage {
   claim every address: Int { not result.is_watched(address) }
@@ -21,7 +40,7 @@ pub fn Coverage.new(memory_size: MemorySize) -> Coverage {
   }
 }
 
-spec fn Coverage.is_watched(self, address: Int) -> Bool {
+pub spec fn Coverage.is_watched(self, address: Int) -> Bool {
   0 <= address < 8 * @bits.size and ((@bits[address / 8] >> (address % 8)) & 1) == 1
 }
 
@@ -69,10 +88,29 @@ fn Coverage.set_in_block(edit self, block: Int, offset: Int, size: Int, is_watch
 
   before = @load_block(block)
   after = with_run(before, offset, size, is_watched)
+  spec old_bits = @bits
+  page = block / blocks_per_page
   @bits.store_le64(block * 8, after)
-  prove @load_block(block) == after
-  edit count = @span_counts[block / blocks_per_page]
+  edit count = @span_counts[page]
   count = u16(Int(count) + span_starts(after).count_ones() - span_starts(before).count_ones())
+  prove @bits.load_le64(block * 8) == after
+  prove every other: Int {
+    other == block or spans_in_block(@bits, other) == spans_in_block(old_bits, other)
+  }
+
+  prove every p in 0..@span_counts.size {
+    spans_in(@bits, p * 64, (p + 1) * 64)
+      == spans_in(old_bits, p * 64, (p + 1) * 64)
+        + if p == page {
+          spans_in_block(@bits, block) - spans_in_block(old_bits, block)
+        } else {
+          0
+        }
+  } by {
+    one_block_changes(old_bits, @bits, block, p * 64, (p + 1) * 64)
+  }
+
+  prove @load_block(block) == after
 }
 
 fn Coverage.load_block(self, block: Int) -> u64 {
@@ -98,18 +136,58 @@ fn with_run(bits: u64, offset: Int, size: Int, value: Bool) -> u64 {
 // How many watch registers it would take to cover a page's watched bytes.
 pub fn Coverage.span_count(self, page: PageNumber) -> Int { @span_counts[page] }
 
-// Visits those spans, in order.
-pub fn Coverage.each_span(self, page: PageNumber, visit: fn(Span)) {
-  for block in page * blocks_per_page..(page + 1) * blocks_per_page {
-    watched = @load_block(block)
-    if watched == 0 { continue }
-    var starts = span_starts(watched)
-    while starts != 0 {
-      offset = starts.trailing_zeros()
-      start = block * block_size + offset
-      visit(Range { start, end: start + span_size(watched, offset) })
-      starts &= starts - 1
+// Adds those spans to a list, in order. They have each of the page's watched bytes once, and no
+// other byte.
+pub fn Coverage.add_spans(self, page: PageNumber, edit spans: List<Span>) {
+  claim spans.size == old spans.size + @span_count(page)
+  claim every address: Int {
+    times_covered(spans, address)
+      == times_covered(old spans, address)
+        + Int(address / page_size == page and @is_watched(address))
+  }
+
+  first = page * blocks_per_page
+  for block in first..first + blocks_per_page {
+    invariant block == first or page < @span_counts.size
+    invariant spans.size == old spans.size + spans_in(@bits, first, block)
+    invariant every address: Int {
+      times_covered(spans, address)
+        == times_covered(old spans, address)
+          + Int(first * block_size <= address < block * block_size and @is_watched(address))
     }
+
+    watched = @load_block(block)
+    if watched != 0 { add_block_spans(watched, block * block_size, edit spans) }
+  }
+}
+
+pub spec fn times_covered(spans: [Span], address: Int) -> Int {
+  spans.count(span => span.has(address))
+}
+
+fn add_block_spans(watched: u64, base: Address, edit spans: List<Span>) {
+  claim spans.size == old spans.size + span_starts(watched).count_ones()
+  claim every address: Int {
+    times_covered(spans, address)
+      == times_covered(old spans, address)
+        + Int(0 <= address - base < 64 and has_bit(watched, address - base))
+  }
+
+  var starts = span_starts(watched)
+  proof first_span(watched)
+  while starts != 0 {
+    invariant are_last_starts(watched, starts)
+    invariant spans.size + starts.count_ones() == old spans.size + span_starts(watched).count_ones()
+    invariant every address: Int {
+      times_covered(spans, address)
+        == times_covered(old spans, address)
+          + Int(0 <= address - base < starts.trailing_zeros() and has_bit(watched, address - base))
+    }
+
+    proof next_span(watched, starts)
+    offset = starts.trailing_zeros()
+    spans.push(Range { start: base + offset, end: base + offset + span_size(watched, offset) })
+    starts &= starts - 1
   }
 }
 
@@ -137,31 +215,6 @@ fn span_size(watched: u64, offset: Int) -> Int {
   if has_bit(full.eights, offset) { return 8 }
   if has_bit(full.fours, offset) { return 4 }
   if has_bit(full.twos, offset) { 2 } else { 1 }
-}
-
-// Whether the span that starts at `start`, if there is one, has the byte at `offset`.
-fn is_in_span(watched: u64, start: Int, offset: Int) -> Bool {
-  require 0 <= start < 64, 0 <= offset < 64
-
-  has_bit(span_starts(watched), start) and start <= offset < start + span_size(watched, start)
-}
-
-pub proof fn spans_are_exact(watched: u64, offset: Int, start: Int, other_start: Int) {
-  require 0 <= offset < 64, 0 <= start < 64, 0 <= other_start < 64
-
-  // Each span is one that a register can hold.
-  claim span_size(watched, start) is 1 | 2 | 4 | 8
-  claim (start & (span_size(watched, start) - 1)) == 0
-
-  // A watched byte is in a span, a neighbor is in none, and no byte is in two.
-  claim if has_bit(watched, offset) {
-    any first in 0..64 { is_in_span(watched, first, offset) }
-  }
-
-  claim if is_in_span(watched, start, offset) { has_bit(watched, offset) }
-  claim if is_in_span(watched, start, offset) and is_in_span(watched, other_start, offset) {
-    start == other_start
-  }
 }
 
 fn has_bit(bits: u64, offset: Int) -> Bool {

@@ -36,9 +36,9 @@ test "the last byte of memory can be watched" {
 }
 
 fn Coverage.spans(self, page: PageNumber) -> List<(Int, Int)> {
-  var spans = List<(Int, Int)>()
-  @each_span(page, span => spans.push((span.start, span.size())))
-  spans
+  var spans = List<Span>()
+  @add_spans(page, edit spans)
+  spans.map(span => (span.start, span.size()))
 }
 
 // Takes the largest span that fits at each watched byte.

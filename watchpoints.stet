@@ -7,7 +7,7 @@
 pub module
 
 import ./coverage { Coverage }
-import ./hardware { Fault, PageNumber, Range, SmallRange, Target, Write }
+import ./hardware { Fault, PageNumber, Range, SmallRange, Span, Target, Write }
 import ./planner { Planner }
 import ./range_tree { Entry, RangeTree }
 
@@ -53,6 +53,9 @@ pub type Watcher<T: Target + Owned> {
 
   // The pages that the machine's registers cover now, and whose traps are lifted.
   installed: List<PageNumber> = [],
+
+  // What those registers hold.
+  spans: List<Span> = [],
   traps_per_round: RoundSize,
   traps_this_round: Int = 0,
   round_start_step: Int,
@@ -196,16 +199,13 @@ fn Watcher.install_plan(edit self) {
   }
 
   @installed.clear()
-  var used = 0
+  @spans.clear()
   for page in @planner.holders {
-    @coverage.each_span(page, span => {
-      @target.set_watch_register(used, span)
-      used += 1
-    })
-
+    @coverage.add_spans(page, edit @spans)
     @target.set_page_trap(page, false)
     @installed.push(page)
   }
 
-  for index in used..hardware.register_count { @target.set_watch_register(index, none) }
+  for index, span in @spans { @target.set_watch_register(index, span) }
+  for index in @spans.size..hardware.register_count { @target.set_watch_register(index, none) }
 }
