@@ -6,11 +6,16 @@ fn random_range(edit rng: random.Rng) -> Range {
 }
 
 // Returns a subtree's height, and expects each of its nodes to be balanced.
-fn RangeTree.checked_height(self, top: Link) -> Int {
+fn Forest.checked_height(self, top: Link) -> Int {
   if top == nil { return 0 }
   (left, right) = (@checked_height(@nodes[top].left), @checked_height(@nodes[top].right))
   expect (left - right).abs() <= 1 and @nodes[top].height == max(left, right) + 1
   max(left, right) + 1
+}
+
+fn RangeTree.gaps(self, range: Range) -> List<Range> {
+  gap = @first_gap(range) else return []
+  if gap.end == range.end { [gap] } else { [gap] + @gaps(Range { start: gap.end, end: range.end }) }
 }
 
 fn plain_gaps(entries: [Entry], range: Range) -> List<Range> {
@@ -39,15 +44,14 @@ test "the tree stays balanced, and finds what a search of a plain list finds" (s
       tree.remove(entries.remove(rng.below(entries.size)))
     }
 
-    _ = tree.checked_height(tree.root)
+    _ = tree.forest.checked_height(tree.root)
     range = random_range(edit rng)
-    var found = List<Entry>(), gaps = List<Range>()
-    tree.each_overlapping(range, entry => found.push(entry))
-    tree.each_gap(range, gap => gaps.push(gap))
+    var found = List<Entry>()
+    tree.add_overlapping(range, edit found)
     expected =
       entries.filter(entry => entry.range.start < range.end and range.start < entry.range.end)
     expect found == expected.sorted_by(entry => entry.range.start)
-    expect gaps == plain_gaps(entries, range)
+    expect tree.gaps(range) == plain_gaps(entries, range)
   }
 }
 
@@ -58,7 +62,7 @@ test "entries that come in order, or all at one address, make a shallow tree" {
     tree.insert(Entry { id, range: Range { start: id * stride, end: 2000 } })
   }
 
-  expect tree.checked_height(tree.root) == 10
+  expect tree.forest.checked_height(tree.root) == 10
 }
 
 test "a steady turnover of entries needs no more memory" {
@@ -69,5 +73,5 @@ test "a steady turnover of entries needs no more memory" {
     tree.remove(entry)
   }
 
-  expect tree.nodes.size == 2
+  expect tree.forest.nodes.size == 2
 }

@@ -7,7 +7,7 @@
 pub module
 
 import ./coverage { Coverage }
-import ./hardware { Fault, PageNumber, Range, SmallRange, Span, Target, Write }
+import ./hardware { Fault, MemorySize, PageNumber, Range, SmallRange, Span, Target, Write }
 import ./planner { Planner }
 import ./range_tree { Entry, RangeTree }
 
@@ -59,7 +59,17 @@ pub type Watcher<T: Target + Owned> {
   traps_per_round: RoundSize,
   traps_this_round: Int = 0,
   round_start_step: Int,
+
+  // The watches of the latest hit. It's kept so that each hit doesn't allocate another list.
+  found: List<Entry> = [],
 }
+  // The tree has just the watches, and none has an id that's yet to be given out.
+  claim every entry: Entry {
+    @tree.has(entry) == (@ranges.get(WatchId(entry.id)) == entry.range)
+  }
+  claim every entry: Entry {
+    if @tree.has(entry) { entry.id <= @last_id }
+  }
 
 // Takes over a machine's watch registers and page traps. Shorter rounds follow a program's changes
 // sooner, but judge its pages on less evidence. They never affect the hits.
@@ -123,20 +133,19 @@ fn Watcher.complete_hit(edit self, write: Write) -> List<Hit> {
   @target.step_over()
   after = @target.peek(write.range)
 
-  var hits = List<Hit>()
-  @tree.each_overlapping(write.range, entry => {
+  @found.clear()
+  @tree.add_overlapping(write.range, edit @found)
+  if @found.size > 1 { @found.sort_by(entry => entry.id) }
+  @found.map(entry => {
     range = write.range.intersection(entry.range)
-    hits.push(Hit {
+    Hit {
       watch: WatchId(entry.id),
       instruction: write.instruction,
       range,
       old_value: bytes_of(before, range.start - write.range.start, range.size()),
       new_value: bytes_of(after, range.start - write.range.start, range.size()),
-    })
+    }
   })
-
-  if hits.size > 1 { hits.sort_by(hit => Int(hit.watch)) }
-  hits
 }
 
 // Returns `size` bytes of a little-endian number, starting at byte `offset`.
@@ -177,14 +186,18 @@ fn Watcher.end_round(edit self) {
 
 // Starts or stops covering the bytes of a range that no watch in the tree has.
 fn Watcher.cover_gaps(edit self, range: Range, is_watched: Bool) {
-  @tree.each_gap(range, gap => {
+  var at: MemorySize = range.start
+  while at < range.end {
+    gap = @tree.first_gap(Range { start: at, end: range.end }) else break
     @coverage.set(gap, is_watched)
     for page in gap.first_page()..=gap.last_page() {
       span_count = @coverage.span_count(page)
       @planner.set_span_count(page, span_count)
       @target.set_page_trap(page, span_count > 0)
     }
-  })
+
+    at = gap.end
+  }
 
   @planner.give_out_spares()
   @install_plan()
