@@ -76,7 +76,20 @@ pub type Event = trapped(Write) | halted | faulted(Fault) | out_of_steps
 
 // All that the watcher needs of a machine. machine.Machine is one, and your emulator can be
 // another. It has to begin with its watch registers empty and no page trapped.
+//
+// The watcher's proofs rest on the claims here. They only bind a Target that sets `is_proved` and
+// gives the spec members, as Machine does. Any other can leave all of those out.
 pub trait Target {
+  const is_proved: Bool = false
+
+  spec byte_at(self, _address: Int) -> u8 { 0 }
+  spec traps_page(self, _page: Int) -> Bool { false }
+  spec watch_register(self, _index: WatchRegister) -> Span? { none }
+
+  // The writes that the program has made, oldest first, and the one that it's about to make.
+  spec writes(self) -> [Write] { [] }
+  spec next_write(self) -> Write? { none }
+
   // This never changes.
   memory_size(self) -> MemorySize
 
@@ -85,15 +98,79 @@ pub trait Target {
 
   // Returns the little-endian number in these bytes, which are in memory.
   peek(self, range: SmallRange) -> u64
+    claim if Self.is_proved { @holds(range, result) }
 
   set_watch_register(edit self, index: WatchRegister, span: Span?)
+    claim if Self.is_proved {
+      @has_same_data(old self) and @has_same_pages(old self) and every i in 0..register_count {
+        @watch_register(i) == if i == index { span } else { (old self).watch_register(i) }
+      }
+    }
+
   set_page_trap(edit self, page: PageNumber, is_trapped: Bool)
+    claim if Self.is_proved {
+      @has_same_data(old self) and @has_same_registers(old self) and every other: Int {
+        @traps_page(other) == if other == page { is_trapped } else { (old self).traps_page(other) }
+      }
+    }
 
   // Runs until the program stops, or until the step count reaches the limit. A write that's wholly
   // in memory traps, before it changes anything, if any of its bytes is in a watch register's span
   // or on a trapped page.
   resume(edit self, step_limit: Int) -> Event
+    claim if Self.is_proved {
+      @has_same_pages(old self)
+        and @has_same_registers(old self)
+        and (old self).writes().is_prefix_of(@writes())
+        and every address: Int {
+          if (old self).traps_byte(address) { @has_left_alone(address, old self) }
+        }
+    }
+    claim if Self.is_proved and result is :trapped(write) { @next_write() == write }
+    claim if Self.is_proved and result is :out_of_steps { @step_count() >= step_limit }
 
   // Completes the instruction that just trapped, without trapping again.
   step_over(edit self)
+    claim if Self.is_proved and (old self).next_write() is some(write) {
+      @has_same_pages(old self) and @has_same_registers(old self) and @has_made(write, old self)
+    }
+}
+
+// Whether a write to this byte traps.
+pub spec fn Target.traps_byte(self, address: Int) -> Bool {
+  (address >= 0 and @traps_page(address / page_size))
+    or any index in 0..register_count { @watch_register(index) is some(span) and span.has(address) }
+}
+
+// Whether `value` is the little-endian number in these bytes.
+pub spec fn Target.holds(self, range: SmallRange, value: u64) -> Bool {
+  every i in 0..8 {
+    u8.wrap(value >> (8 * i)) == if i < range.size() { @byte_at(range.start + i) } else { 0 }
+  }
+}
+
+// Whether a byte is as it was, and no write since then has touched it, even to store the same
+// value.
+pub spec fn Target.has_left_alone(self, address: Int, before: Self) -> Bool {
+  @byte_at(address) == before.byte_at(address)
+    and every i in before.writes().size..@writes().size { not @writes()[i].range.has(address) }
+}
+
+// Whether this is the only write since then.
+pub spec fn Target.has_made(self, write: Write, before: Self) -> Bool {
+  @writes() == before.writes() + [write] and every address: Int {
+    write.range.has(address) or @byte_at(address) == before.byte_at(address)
+  }
+}
+
+pub spec fn Target.has_same_data(self, other: Self) -> Bool {
+  @writes() == other.writes() and every address: Int { @byte_at(address) == other.byte_at(address) }
+}
+
+pub spec fn Target.has_same_pages(self, other: Self) -> Bool {
+  every page: Int { @traps_page(page) == other.traps_page(page) }
+}
+
+pub spec fn Target.has_same_registers(self, other: Self) -> Bool {
+  every index in 0..register_count { @watch_register(index) == other.watch_register(index) }
 }

@@ -55,6 +55,9 @@ pub type Machine {
   // A byte for each page, so that most stores need just one test. Bit n is set if watch register n
   // is on the page, and trap_flag is set if the whole page is trapped.
   page_flags: List<u8>,
+
+  // Every store that has completed.
+  history: ProofOnly<List<Write>> = proof_only([]),
 } where memory.size <= hardware.address_space
   // A page whose flags are 0 has no register on it, so a store there needs no other test.
   claim every index in 0..hardware.register_count {
@@ -77,6 +80,10 @@ pub fn Machine.new(take program: List<Instruction>, memory_size: MemorySize) -> 
 // never traps.
 pub fn Machine.poke(edit self, range: SmallRange, value: u64) {
   require range.end <= @memory.size
+  claim identical(self, Machine { ..old self, memory: @memory }), @memory.size == old @memory.size
+  claim every address: Int {
+    range.has(address) or @byte_at(address) == (old self).byte_at(address)
+  }
 
   match range.size() {
     8 => @memory.store_le64(range.start, value)
@@ -90,6 +97,23 @@ pub fn Machine.is_page_trapped(self, page: PageNumber) -> Bool {
 }
 
 pub Machine is Target {
+  is_proved = true
+
+  spec fn byte_at(self, address: Int) -> u8 { @memory.get(address) else 0 }
+
+  spec fn traps_page(self, page: Int) -> Bool {
+    0 <= page < @page_flags.size and (@page_flags[page] & trap_flag) != 0
+  }
+
+  spec fn watch_register(self, index: WatchRegister) -> Span? { @watch_registers[index] }
+
+  spec fn writes(self) -> [Write] { @history }
+
+  spec fn next_write(self) -> Write? {
+    :store(to, _) = try @program.get(@pc) else return none
+    Write { instruction: @pc, range: try @locate(to) }
+  }
+
   fn memory_size(self) -> MemorySize { @memory.size }
 
   fn step_count(self) -> Int { @steps }
@@ -134,7 +158,38 @@ fn Machine.traps(self, range: SmallRange) -> Bool {
 }
 
 inline fn Machine.execute(edit self, step_limit: Int, may_trap: Bool) -> Event {
+  spec start = old self
+  claim @page_flags == start.page_flags, @watch_registers == start.watch_registers
+  claim start.history.is_prefix_of(@history)
+  claim if may_trap {
+    every address: Int {
+      if start.traps_byte(address) { @has_left_alone(address, start) }
+    }
+  }
+
+  claim if result is :trapped(write) { @next_write() == write }
+  claim if result is :out_of_steps { @steps >= step_limit }
+  claim if not may_trap and step_limit == start.steps + 1 and start.next_write() is some(write) {
+    @has_made(write, start)
+  }
+
   while @steps < step_limit {
+    invariant @page_flags == start.page_flags, @watch_registers == start.watch_registers
+    invariant start.history.is_prefix_of(@history)
+    invariant if may_trap {
+      every address: Int {
+        if start.traps_byte(address) { @has_left_alone(address, start) }
+      }
+    }
+
+    invariant @steps >= start.steps and (@steps > start.steps or identical(self, start))
+    invariant if not may_trap
+        and step_limit == start.steps + 1
+        and @steps > start.steps
+        and start.next_write() is some(write) {
+      @has_made(write, start)
+    }
+
     instruction = @program.get(@pc) else return :faulted(:no_instruction(@pc))
     var next_pc: Size = @pc + 1
     match instruction {
@@ -153,6 +208,7 @@ inline fn Machine.execute(edit self, step_limit: Int, may_trap: Bool) -> Event {
         range = @locate(to) else return :faulted(:bad_address(@address_of(to)))
         if may_trap and @traps(range) { return :trapped(Write { instruction: @pc, range }) }
         @poke(range, @registers[from])
+        @history = proof_only(@history + [Write { instruction: @pc, range }])
       }
       :jump(to) => next_pc = to
       :jump_if_less(to, a, b) => if @registers[a] < @registers[b] { next_pc = to }
