@@ -134,7 +134,20 @@ fn with_run(bits: u64, offset: Int, size: Int, value: Bool) -> u64 {
 }
 
 // How many watch registers it would take to cover a page's watched bytes.
-pub fn Coverage.span_count(self, page: PageNumber) -> Int { @span_counts[page] }
+pub fn Coverage.span_count(self, page: PageNumber) -> Int {
+  claim every address in page * page_size..(page + 1) * page_size {
+    if @is_watched(address) { result > 0 }
+  }
+
+  count = @span_counts[page]
+  prove every address in page * page_size..(page + 1) * page_size {
+    if @is_watched(address) { count > 0 }
+  } by {
+    has_a_span(self, address)
+  }
+
+  count
+}
 
 // Adds those spans to a list, in order. They have each of the page's watched bytes once, and no
 // other byte.

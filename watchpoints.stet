@@ -7,7 +7,9 @@
 pub module
 
 import ./coverage { Coverage }
-import ./hardware { Fault, MemorySize, PageNumber, Range, SmallRange, Span, Target, Write }
+import ./hardware {
+  Fault, MemorySize, PageNumber, Range, SmallRange, Span, Target, Write, page_size,
+}
 import ./planner { Planner }
 import ./range_tree { Entry, RangeTree }
 
@@ -67,13 +69,57 @@ pub type Watcher<T: Target + Owned> {
   claim every entry: Entry {
     @tree.has(entry) == (@ranges.get(WatchId(entry.id)) == entry.range)
   }
-  claim every entry: Entry {
-    if @tree.has(entry) { entry.id <= @last_id }
+  claim every id: WatchId { Int(id) <= @last_id or not @ranges.has(id) }
+
+// Whether any watch has this byte.
+pub spec fn Watcher.watches(self, address: Int) -> Bool {
+  any id: WatchId { @range_of(id) is some(range) and range.has(address) }
+}
+
+// Whether every watched byte is in a register's span or on a trapped page. This can't be a claim on
+// the type, since a debugger has access to the target.
+pub spec fn Watcher.is_armed(self) -> Bool { T.is_proved and @is_bitmap_right() and @is_trapping() }
+
+pub proof fn armed_means_trapped<T: Target + Owned>(watcher: Watcher<T>, address: Int) {
+  require watcher.is_armed(), watcher.watches(address)
+  claim watcher.target.traps_byte(address)
+
+  prove every id: WatchId {
+    if watcher.range_of(id) is some(range) { watcher.tree.has(Entry { id: Int(id), range }) }
   }
+}
+
+spec fn Watcher.is_bitmap_right(self) -> Bool {
+  every address: Int { @coverage.is_watched(address) == @tree.covers(address) }
+}
+
+spec fn Watcher.is_trapping(self) -> Bool {
+  @can_install() and every address: Int {
+    if @coverage.is_watched(address) { @target.traps_byte(address) }
+  }
+}
+
+// Whether the only watched pages that aren't trapped are those that install_plan will see to.
+spec fn Watcher.can_install(self) -> Bool {
+  every address: Int {
+    if @coverage.is_watched(address) { @is_seen_to(address / page_size) }
+  }
+}
+
+spec fn Watcher.is_seen_to(self, page: Int) -> Bool {
+  @target.traps_page(page) or @installed.any(each => each == page)
+}
+
+spec fn Watcher.has_same_watches(self, other: Watcher<T>) -> Bool {
+  identical(@ranges, other.ranges) and identical(@tree, other.tree) and @last_id == other.last_id
+}
 
 // Takes over a machine's watch registers and page traps. Shorter rounds follow a program's changes
 // sooner, but judge its pages on less evidence. They never affect the hits.
 pub fn Watcher.new(take target: T, traps_per_round: RoundSize = 256) -> Watcher<T> {
+  claim if T.is_proved { result.is_armed() }
+  claim every id: WatchId { result.range_of(id) is none }
+
   (size, round_start_step) = (target.memory_size(), target.step_count())
   Watcher {
     target,
@@ -87,6 +133,20 @@ pub fn Watcher.new(take target: T, traps_per_round: RoundSize = 256) -> Watcher<
 
 // Starts watching `size` bytes. They may have any alignment, and may overlap other watches.
 pub fn Watcher.watch(edit self, start: Int, size: Int) -> WatchId fails BadRange {
+  claim fails == (size <= 0 or start < 0 or start + size > (old @target).memory_size())
+  claim if fails { identical(self, old self) }
+  claim if succeeds {
+    (old self).range_of(result) is none
+      and @range_of(result) is some(range)
+      and range.start == start
+      and range.size() == size
+      and every other: WatchId {
+        other == result or @range_of(other) == (old self).range_of(other)
+      }
+  }
+
+  claim if (old self).is_armed() { @is_armed() and @target.has_same_data(old @target) }
+
   if size <= 0 { fail :empty }
   if start < 0 or start > @target.memory_size() - size { fail :outside_memory }
 
@@ -95,11 +155,24 @@ pub fn Watcher.watch(edit self, start: Int, size: Int) -> WatchId fails BadRange
   @cover_gaps(range, is_watched: true)
   @tree.insert(Entry { id: @last_id, range })
   @ranges[WatchId(@last_id)] = range
+  prove every address: Int {
+    @tree.covers(address) == (range.has(address) or (old @tree).covers(address))
+  } by {
+    prove @tree.has(Entry { id: @last_id, range })
+  }
+
   WatchId(@last_id)
 }
 
 // Ends a watch. Returns false if there's no such watch.
 pub fn Watcher.unwatch(edit self, id: WatchId) -> ignorable Bool {
+  claim result == ((old self).range_of(id) is not none), @range_of(id) is none
+  claim every other: WatchId {
+    other == id or @range_of(other) == (old self).range_of(other)
+  }
+
+  claim if (old self).is_armed() { @is_armed() and @target.has_same_data(old @target) }
+
   range = @ranges.swap_remove(id) else return false
   @tree.remove(Entry { id: Int(id), range })
   @cover_gaps(range, is_watched: false)
@@ -159,6 +232,9 @@ fn bytes_of(value: u64, offset: Int, size: Int) -> u64 {
 }
 
 fn Watcher.count_needless_trap(edit self, range: SmallRange) {
+  claim @has_same_watches(old self)
+  claim if (old self).is_armed() { @is_armed() and @target.has_same_data(old @target) }
+
   @stats.needless_traps += 1
   (first, last) = (range.first_page(), range.last_page())
   if first == last {
@@ -174,6 +250,9 @@ fn Watcher.count_needless_trap(edit self, range: SmallRange) {
 }
 
 fn Watcher.end_round(edit self) {
+  claim @has_same_watches(old self)
+  claim if (old self).is_armed() { @is_armed() and @target.has_same_data(old @target) }
+
   now = @target.step_count()
   @planner.end_round(now - @round_start_step)
   (@traps_this_round, @round_start_step) = (0, now)
@@ -186,16 +265,22 @@ fn Watcher.end_round(edit self) {
 
 // Starts or stops covering the bytes of a range that no watch in the tree has.
 fn Watcher.cover_gaps(edit self, range: Range, is_watched: Bool) {
+  claim @has_same_watches(old self)
+  claim @has_set_gaps(old self, range.start, range.end, is_watched)
+  claim if T.is_proved and (old self).can_install() {
+    @is_trapping() and @target.has_same_data(old @target)
+  }
+
   var at: MemorySize = range.start
   while at < range.end {
-    gap = @tree.first_gap(Range { start: at, end: range.end }) else break
-    @coverage.set(gap, is_watched)
-    for page in gap.first_page()..=gap.last_page() {
-      span_count = @coverage.span_count(page)
-      @planner.set_span_count(page, span_count)
-      @target.set_page_trap(page, span_count > 0)
+    invariant @has_same_watches(old self) and range.start <= at <= range.end
+    invariant @has_set_gaps(old self, range.start, at, is_watched)
+    invariant if T.is_proved and (old self).can_install() {
+      @can_install() and @target.has_same_data(old @target)
     }
 
+    gap = @tree.first_gap(Range { start: at, end: range.end }) else break
+    @cover(gap, is_watched)
     at = gap.end
   }
 
@@ -203,9 +288,68 @@ fn Watcher.cover_gaps(edit self, range: Range, is_watched: Bool) {
   @install_plan()
 }
 
+spec fn Watcher.has_set_gaps(
+  self,
+  before: Watcher<T>,
+  start: Int,
+  end: Int,
+  is_watched: Bool,
+) -> Bool {
+  every address: Int {
+    @coverage.is_watched(address)
+      == if start <= address < end and not before.tree.covers(address) {
+        is_watched
+      } else {
+        before.coverage.is_watched(address)
+      }
+  }
+}
+
+// Marks or clears some bytes, and traps each of their pages that still has a watched byte.
+fn Watcher.cover(edit self, gap: Range, is_watched: Bool) {
+  claim @has_same_watches(old self)
+  claim every address: Int {
+    @coverage.is_watched(address)
+      == if gap.has(address) { is_watched } else { (old @coverage).is_watched(address) }
+  }
+
+  claim if T.is_proved and (old self).can_install() {
+    @can_install() and @target.has_same_data(old @target)
+  }
+
+  @coverage.set(gap, is_watched)
+  for page in gap.first_page()..gap.last_page() + 1 {
+    invariant if T.is_proved and (old self).can_install() {
+      @target.has_same_data(old @target) and every address: Int {
+        if @coverage.is_watched(address) {
+          @is_seen_to(address / page_size) or (gap.has(address) and address / page_size >= page)
+        }
+      }
+    }
+
+    span_count = @coverage.span_count(page)
+    @planner.set_span_count(page, span_count)
+    @target.set_page_trap(page, span_count > 0)
+  }
+}
+
 // Sets the machine's registers to the spans of the planner's pages, and traps the pages they leave.
 fn Watcher.install_plan(edit self) {
-  for page in @installed {
+  spec is_sound = T.is_proved and (old self).can_install()
+  claim @has_same_watches(old self), identical(@coverage, old @coverage)
+  claim if is_sound { @is_trapping() and @target.has_same_data(old @target) }
+
+  for done, page in @installed {
+    invariant if is_sound {
+      @target.has_same_data(old @target) and every address: Int {
+        if @coverage.is_watched(address) {
+          @target.traps_page(address / page_size)
+            or @planner.holders.any(each => each == address / page_size)
+            or any i in done..@installed.size { @installed[i] == address / page_size }
+        }
+      }
+    }
+
     if not @planner.holders.has(page) {
       @target.set_page_trap(page, @coverage.span_count(page) > 0)
     }
@@ -213,12 +357,46 @@ fn Watcher.install_plan(edit self) {
 
   @installed.clear()
   @spans.clear()
-  for page in @planner.holders {
+  for done, page in @planner.holders {
+    invariant @installed == @planner.holders[..done]
+    invariant if is_sound {
+      @target.has_same_data(old @target) and every address: Int {
+        if @coverage.is_watched(address) {
+          @target.traps_page(address / page_size)
+            or @planner.holders.any(each => each == address / page_size)
+        }
+      }
+    }
+
+    invariant every address: Int {
+      if @coverage.is_watched(address) and @installed.any(each => each == address / page_size) {
+        coverage.times_covered(@spans, address) > 0
+      }
+    }
+
     @coverage.add_spans(page, edit @spans)
     @target.set_page_trap(page, false)
     @installed.push(page)
   }
 
-  for index, span in @spans { @target.set_watch_register(index, span) }
-  for index in @spans.size..hardware.register_count { @target.set_watch_register(index, none) }
+  load_registers(edit @target, @spans)
+}
+
+fn load_registers<T: Target + Owned>(edit target: T, spans: [Span]) {
+  require spans.size <= hardware.register_count
+  claim if T.is_proved {
+    target.has_same_data(old target) and target.has_same_pages(old target) and every address: Int {
+      if coverage.times_covered(spans, address) > 0 { target.traps_byte(address) }
+    }
+  }
+
+  for index in 0..hardware.register_count {
+    invariant if T.is_proved {
+      target.has_same_data(old target)
+        and target.has_same_pages(old target)
+        and every i in 0..index { target.watch_register(i) == spans.get(i) }
+    }
+
+    target.set_watch_register(index, spans.get(index))
+  }
 }

@@ -87,3 +87,27 @@ proof fn one_block_changes(before: [u8], after: [u8], block: Int, first: Int, en
 
   if first < end { one_block_changes(before, after, block, first, end - 1) }
 }
+
+// A page with a watched byte needs at least one register.
+proof fn has_a_span(coverage: Coverage, address: Int) {
+  require coverage.is_watched(address), address / page_size < coverage.span_counts.size
+  claim coverage.span_counts[address / page_size] > 0
+
+  spec block = address / block_size
+  spec first = address / page_size * blocks_per_page
+  spec watched = coverage.bits.load_le64(block * 8)
+  prove watched != 0
+  first_span(watched)
+  prove span_starts(watched) != 0 by bits
+  prove spans_in_block(coverage.bits, block) > 0
+  counts_add_up(coverage.bits, block, first, first + blocks_per_page)
+}
+
+proof fn counts_add_up(bits: [u8], block: Int, first: Int, end: Int) {
+  require first <= end
+  decreases end - first
+  claim spans_in(bits, first, end)
+    >= if first <= block < end { spans_in_block(bits, block) } else { 0 }
+
+  if first < end { counts_add_up(bits, block, first, end - 1) }
+}
