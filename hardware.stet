@@ -90,6 +90,9 @@ pub trait Target {
   spec writes(self) -> [Write] { [] }
   spec next_write(self) -> Write? { none }
 
+  // The halt or the fault that the program has come to, if it can't go on.
+  spec ending(self) -> Event? { none }
+
   // This never changes.
   memory_size(self) -> MemorySize
 
@@ -127,6 +130,7 @@ pub trait Target {
         }
     }
     claim if Self.is_proved and result is :trapped(write) { @next_write() == write }
+    claim if Self.is_proved and result is :halted | :faulted(_) { @ending() == result }
     claim if Self.is_proved and result is :out_of_steps { @step_count() >= step_limit }
 
   // Completes the instruction that just trapped, without trapping again.

@@ -81,6 +81,10 @@ pub fn Machine.new(take program: List<Instruction>, memory_size: MemorySize) -> 
 pub fn Machine.poke(edit self, range: SmallRange, value: u64) {
   require range.end <= @memory.size
   claim identical(self, Machine { ..old self, memory: @memory }), @memory.size == old @memory.size
+  claim every i in 0..8 {
+    i >= range.size() or @byte_at(range.start + i) == u8.wrap(value >> (8 * i))
+  }
+
   claim every address: Int {
     range.has(address) or @byte_at(address) == (old self).byte_at(address)
   }
@@ -112,6 +116,16 @@ pub Machine is Target {
   spec fn next_write(self) -> Write? {
     :store(to, _) = try @program.get(@pc) else return none
     Write { instruction: @pc, range: try @locate(to) }
+  }
+
+  spec fn ending(self) -> Event? {
+    instruction = @program.get(@pc) else return :faulted(:no_instruction(@pc))
+    match instruction {
+      :halt => :halted
+      :load(_, operand) | :store(operand, _) if @locate(operand) is none =>
+        :faulted(:bad_address(@address_of(operand)))
+      else => none
+    }
   }
 
   fn memory_size(self) -> MemorySize { @memory.size }
@@ -168,6 +182,7 @@ inline fn Machine.execute(edit self, step_limit: Int, may_trap: Bool) -> Event {
   }
 
   claim if result is :trapped(write) { @next_write() == write }
+  claim if result is :halted | :faulted(_) { @ending() == result }
   claim if result is :out_of_steps { @steps >= step_limit }
   claim if not may_trap and step_limit == start.steps + 1 and start.next_write() is some(write) {
     @has_made(write, start)
@@ -228,6 +243,11 @@ fn Machine.address_of(self, operand: Operand) -> u64 {
 
 // Returns an operand's bytes, or none unless they're all in memory.
 fn Machine.locate(self, operand: Operand) -> SmallRange? {
+  claim (result is none) == (@address_of(operand) + operand.width.size > @memory.size)
+  claim if result is some(range) {
+    range.start == @address_of(operand) and range.size() == operand.width.size
+  }
+
   address = @address_of(operand)
   if address >= u64(@memory.size) { return none }
   end = Int(address) + operand.width.size

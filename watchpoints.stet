@@ -6,6 +6,8 @@
 
 pub module
 
+part proofs/watchpoints
+
 import ./coverage { Coverage }
 import ./hardware {
   Fault, MemorySize, PageNumber, Range, SmallRange, Span, Target, Write, page_size,
@@ -84,34 +86,7 @@ pub proof fn armed_means_trapped<T: Target + Owned>(watcher: Watcher<T>, address
   require watcher.is_armed(), watcher.watches(address)
   claim watcher.target.traps_byte(address)
 
-  prove every id: WatchId {
-    if watcher.range_of(id) is some(range) { watcher.tree.has(Entry { id: Int(id), range }) }
-  }
-}
-
-spec fn Watcher.is_bitmap_right(self) -> Bool {
-  every address: Int { @coverage.is_watched(address) == @tree.covers(address) }
-}
-
-spec fn Watcher.is_trapping(self) -> Bool {
-  @can_install() and every address: Int {
-    if @coverage.is_watched(address) { @target.traps_byte(address) }
-  }
-}
-
-// Whether the only watched pages that aren't trapped are those that install_plan will see to.
-spec fn Watcher.can_install(self) -> Bool {
-  every address: Int {
-    if @coverage.is_watched(address) { @is_seen_to(address / page_size) }
-  }
-}
-
-spec fn Watcher.is_seen_to(self, page: Int) -> Bool {
-  @target.traps_page(page) or @installed.any(each => each == page)
-}
-
-spec fn Watcher.has_same_watches(self, other: Watcher<T>) -> Bool {
-  identical(@ranges, other.ranges) and identical(@tree, other.tree) and @last_id == other.last_id
+  tree_has_the_watches(watcher)
 }
 
 // Takes over a machine's watch registers and page traps. Shorter rounds follow a program's changes
@@ -184,13 +159,58 @@ pub fn Watcher.range_of(self, id: WatchId) -> Range? { try @ranges.get(id) }
 
 // Runs the program until it writes to a watched byte, ends, or has taken `max_steps` more steps.
 pub fn Watcher.run(edit self, max_steps: Int = Int.max_value()) -> Stop {
+  spec before = old self
+  claim every id: WatchId { @range_of(id) == before.range_of(id) }
+  claim if before.is_armed() {
+    @is_armed() and before.target.writes().is_prefix_of(@target.writes())
+  }
+
+  // The program never gets past a write to a watched byte, and only stops for one.
+  claim if before.is_armed() {
+    if result is :hits(hits) {
+      @has_missed_nothing(before.target, @target.writes().size - 1)
+        and @target.writes().size > before.target.writes().size
+        and @are_right_hits(hits, @target.writes()[@target.writes().size - 1], before.target)
+    } else {
+      @has_missed_nothing(before.target, @target.writes().size)
+    }
+  }
+
+  // No watched byte changes without a hit.
+  claim if before.is_armed() {
+    every address: Int {
+      if @watches(address) and @target.byte_at(address) != before.target.byte_at(address) {
+        result is :hits(hits) and any hit in hits { hit.range.has(address) }
+      }
+    }
+  }
+
+  // It only ends a run early for a hit.
+  claim if T.is_proved and result is :halted { @target.ending() == :halted }
+  claim if T.is_proved and result is :faulted(fault) { @target.ending() == :faulted(fault) }
+  claim if T.is_proved and result is :out_of_steps {
+    @target.step_count() >= min(before.target.step_count() + max_steps, Int.max_value())
+  }
+
   step_limit = @target.step_count().saturating_add(max_steps)
+  proof tree_has_the_watches(self)
   loop {
+    invariant @has_same_watches(before)
+    invariant if before.is_armed() { @is_armed() and @is_quiet_since(before.target) }
+
     match @target.resume(step_limit) {
       :trapped(write) => {
         @stats.traps += 1
+        prove if before.is_armed() { @is_armed() and @is_quiet_since(before.target) }
         if @coverage.has_any(write.range) { return :hits(@complete_hit(write)) }
+        prove if before.is_armed() {
+          every address: Int {
+            if write.range.has(address) { not @tree.covers(address) }
+          }
+        }
+
         @target.step_over()
+        prove if before.is_armed() { @is_armed() and @is_quiet_since(before.target) }
         @count_needless_trap(write.range)
       }
       :halted => return :halted
@@ -200,25 +220,119 @@ pub fn Watcher.run(edit self, max_steps: Int = Int.max_value()) -> Stop {
   }
 }
 
+// Whether none of the writes since `before`, up to number `end`, touched a watched byte.
+pub spec fn Watcher.has_missed_nothing(self, before: T, end: Int) -> Bool {
+  every i in before.writes().size..min(end, @target.writes().size) {
+    every address: Int {
+      if @target.writes()[i].range.has(address) { not @watches(address) }
+    }
+  }
+}
+
+// Whether there's one hit for each watch that the write overlaps, oldest first, and no other.
+pub spec fn Watcher.are_right_hits(self, hits: [Hit], write: Write, before: T) -> Bool {
+  not hits.is_empty()
+    and (every j in 0..hits.size {
+      every i in 0..j { Int(hits[i].watch) < Int(hits[j].watch) }
+    })
+    and (every id: WatchId {
+      if @range_of(id) is some(range) and range.overlaps(write.range) {
+        any hit in hits { hit.watch == id }
+      }
+    })
+    and every hit in hits { @is_true_hit(hit, write, before) }
+}
+
+pub spec fn Watcher.is_true_hit(self, hit: Hit, write: Write, before: T) -> Bool {
+  @range_of(hit.watch) is some(range)
+    and hit.instruction == write.instruction
+    and hit.range.start == max(range.start, write.range.start)
+    and hit.range.end == min(range.end, write.range.end)
+    and before.holds(hit.range, hit.old_value)
+    and @target.holds(hit.range, hit.new_value)
+}
+
 // Lets a write to watched bytes happen, and returns a hit for each watch that it overlaps.
 fn Watcher.complete_hit(edit self, write: Write) -> List<Hit> {
+  spec is_sound = (old self).is_armed() and (old @target).next_write() == write
+  claim @has_same_watches(old self)
+  claim if is_sound { @is_armed() and @target.has_made(write, old @target) }
+  claim if is_sound and (any address: Int { write.range.has(address) and @tree.covers(address) }) {
+    @are_right_hits(result, write, old @target)
+  }
+
   before = @target.peek(write.range)
   @target.step_over()
   after = @target.peek(write.range)
 
-  @found.clear()
-  @tree.add_overlapping(write.range, edit @found)
-  if @found.size > 1 { @found.sort_by(entry => entry.id) }
-  @found.map(entry => {
+  @find_watches(write.range)
+  var hits = List<Hit>()
+  for done, entry in @found {
+    invariant hits.size == done
+    invariant every i in 0..done { hits[i].watch == WatchId(@found[i].id) }
+    invariant if is_sound {
+      every hit in hits { @is_true_hit(hit, write, old @target) }
+    }
+
     range = write.range.intersection(entry.range)
-    Hit {
+    hit = Hit {
       watch: WatchId(entry.id),
       instruction: write.instruction,
       range,
       old_value: bytes_of(before, range.start - write.range.start, range.size()),
       new_value: bytes_of(after, range.start - write.range.start, range.size()),
     }
-  })
+
+    prove if is_sound { (old @target).holds(range, hit.old_value) } by {
+      holds_part(old @target, write.range, before, range, hit.old_value)
+    }
+
+    prove if is_sound { @target.holds(range, hit.new_value) } by {
+      holds_part(@target, write.range, after, range, hit.new_value)
+    }
+
+    hits.push(hit)
+  }
+
+  prove every id: WatchId {
+    if @range_of(id) is some(range) { @tree.has(Entry { id: Int(id), range }) }
+  }
+
+  prove every id: WatchId {
+    if @range_of(id) is some(range) and range.overlaps(write.range) {
+      @found.has(Entry { id: Int(id), range })
+    }
+  }
+
+  prove every entry in @found {
+    any hit in hits { hit.watch == WatchId(entry.id) }
+  }
+
+  hits
+}
+
+// Sets `found` to the watches that overlap a range, oldest first.
+fn Watcher.find_watches(edit self, range: Range) {
+  claim identical(self, Watcher { ..old self, found: @found })
+  claim every entry: Entry {
+    @found.has(entry) == (@tree.has(entry) and entry.range.overlaps(range))
+  }
+
+  claim every j in 0..@found.size {
+    every i in 0..j { @found[i].id < @found[j].id }
+  }
+
+  @found.clear()
+  @tree.add_overlapping(range, edit @found)
+  spec unsorted = @found
+  if @found.size > 1 { @found.sort_by(entry => entry.id) }
+  prove every entry: Entry { @found.count_of(entry) == unsorted.count_of(entry) } by {
+    permutation_count_of(@found, unsorted, entry)
+  }
+
+  prove every j in 0..@found.size {
+    every i in 0..j { @found[i] != @found[j] }
+  }
 }
 
 // Returns `size` bytes of a little-endian number, starting at byte `offset`.
@@ -286,23 +400,6 @@ fn Watcher.cover_gaps(edit self, range: Range, is_watched: Bool) {
 
   @planner.give_out_spares()
   @install_plan()
-}
-
-spec fn Watcher.has_set_gaps(
-  self,
-  before: Watcher<T>,
-  start: Int,
-  end: Int,
-  is_watched: Bool,
-) -> Bool {
-  every address: Int {
-    @coverage.is_watched(address)
-      == if start <= address < end and not before.tree.covers(address) {
-        is_watched
-      } else {
-        before.coverage.is_watched(address)
-      }
-  }
 }
 
 // Marks or clears some bytes, and traps each of their pages that still has a watched byte.

@@ -1,0 +1,40 @@
+// Claims about several calls together, on the package's own machine.
+
+import ./hardware { MemorySize, SmallRange }
+import ./machine { Instruction, Machine, Register }
+import ./watchpoints { WatchId, Watcher }
+
+// All that a debugger is meant to do with a watcher and its machine.
+pub type Action =
+  | watch(Int, Int)
+  | unwatch(WatchId)
+  | run(Int)
+  | poke(SmallRange, u64)
+  | set_register(Register, u64)
+  | set_pc(Size)
+
+// The claims on Watcher.run are about a watcher that's armed. This shows that one always is.
+pub fn debug(
+  take program: List<Instruction>,
+  memory_size: MemorySize,
+  round_size: watchpoints.RoundSize,
+  actions: [Action],
+) -> Watcher<Machine> {
+  claim result.is_armed()
+
+  var watcher = Watcher.new(Machine.new(program, memory_size), round_size)
+  for action in actions {
+    invariant watcher.is_armed()
+
+    match action {
+      :watch(start, size) => _ = watcher.watch(start, size) catch _ { continue }
+      :unwatch(id) => watcher.unwatch(id)
+      :run(max_steps) => _ = watcher.run(max_steps)
+      :poke(range, value) => watcher.target.poke(range, value)
+      :set_register(register, value) => watcher.target.registers[register] = value
+      :set_pc(pc) => watcher.target.pc = pc
+    }
+  }
+
+  watcher
+}
