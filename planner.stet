@@ -9,7 +9,9 @@
 // Its heat fades slowly instead, until a rival outbids it. If it's still busy, it then wins its
 // registers back in the next round.
 
-import ./auction { Auction, Bid }
+part proofs/planner
+
+import ./auction { Auction, Bid, has_bid, total_need, total_worth }
 import ./hardware { MemorySize, PageNumber, register_count }
 
 // The heat of a page on which every instruction traps needlessly.
@@ -40,20 +42,86 @@ pub type Planner {
   // The pages whose `traps` isn't 0.
   contenders: List<PageNumber> = [],
 }
+  // The holders fit in the registers.
+  claim are_distinct(@holders)
+  claim every page in @holders { need_at(@pages, page) > 0 }
+  claim @spare_registers + @holders.sum(page => need_at(@pages, page)) == register_count
+
+  // No page is overlooked.
+  claim @waiting.size == register_count, @pages.size <= hardware.address_space / hardware.page_size
+  claim every n, set in @waiting {
+    every page: PageNumber {
+      set.has(page) == (need_at(@pages, page) == n + 1 and not @holders.has(page))
+    }
+  }
+  claim are_distinct(@contenders)
+  claim every page: PageNumber { @contenders.has(page) == (traps_at(@pages, page) > 0) }
+  claim every state in @pages { state.need <= register_count and state.heat_round <= @round }
+
+pub spec fn Planner.need_of(self, page: PageNumber) -> Int { need_at(@pages, page) }
+
+pub spec fn Planner.traps_of(self, page: PageNumber) -> Int { traps_at(@pages, page) }
+
+// Whether a page is trapped, but could be covered if there were enough idle registers.
+pub spec fn Planner.is_waiting(self, page: PageNumber) -> Bool {
+  @need_of(page) > 0 and not @holders.has(page)
+}
+
+// Whether no page is trapped while there are enough idle registers to cover it.
+pub spec fn Planner.wastes_none(self) -> Bool {
+  every page: PageNumber {
+    if @is_waiting(page) { @need_of(page) > @spare_registers }
+  }
+}
+
+pub spec fn Planner.has_same_needs(self, other: Planner) -> Bool {
+  every page: PageNumber { @need_of(page) == other.need_of(page) }
+}
+
+// What the holders and contenders among some pages are worth after a round of `steps` instructions.
+pub spec fn Planner.worth(self, pages: [PageNumber], steps: Int) -> Int {
+  holders_worth(self, @holders, pages, steps) + rivals_worth(self, @contenders, pages, steps)
+}
+
+// How many registers those need.
+pub spec fn Planner.cost(self, pages: [PageNumber]) -> Int {
+  holders_cost(self, @holders, pages) + rivals_cost(self, @contenders, pages)
+}
+
+// A page's heat at the start of a round.
+spec fn Page.heat_in(self, round: Int) -> Int { halved(@heat, round - @heat_round) }
+
+// A holder's heat loses an eighth, and a contender's moves halfway to its rate in this round.
+spec fn Page.next_heat(self, round: Int, steps: Int) -> Int {
+  claim result >= 0
+
+  heat = @heat_in(round)
+  if @traps == 0 { heat - heat / 8 } else { (heat + @traps * full_heat / max(steps, 1)) / 2 }
+}
 
 pub fn Planner.new(memory_size: MemorySize) -> Planner {
+  claim every page: PageNumber { result.need_of(page) == 0 }
+
   Planner { pages: List.filled(hardware.page_count(memory_size), Page {}) }
 }
 
 // Records that a page's watched bytes have changed. If it held registers, it keeps them as long as
 // there are enough. Call give_out_spares after the last change.
 pub fn Planner.set_span_count(edit self, page: PageNumber, span_count: Int) {
+  claim @need_of(page) == if span_count <= register_count { span_count } else { 0 }
+  claim every other: PageNumber {
+    other == page or @need_of(other) == (old self).need_of(other)
+  }
+
   was_holder = @holders.has(page)
   if was_holder { @demote(page) }
-  if @need(page) > 0 { @waiting[@need(page) - 1].swap_remove(page) }
+  need_before = @need(page)
+  if need_before > 0 { @waiting[need_before - 1].swap_remove(page) }
 
   need = if span_count <= register_count { span_count } else { 0 }
+  spec before = @pages
   @pages[page].need = u8(need)
+  prove @holders.sum(each => need_at(@pages, each)) == @holders.sum(each => need_at(before, each))
   if need == 0 { return }
   @waiting[need - 1].add(page)
   if was_holder and need <= @spare_registers { @promote(page) }
@@ -61,8 +129,21 @@ pub fn Planner.set_span_count(edit self, page: PageNumber, span_count: Int) {
 
 // Makes sure that no page is trapped while there are enough idle registers to cover it.
 pub fn Planner.give_out_spares(edit self) {
-  for need in 1..=register_count {
+  claim @wastes_none(), @pages == old @pages, @round == old @round
+  claim every page in old @holders { @holders.has(page) }
+
+  for need in 1..register_count + 1 {
+    invariant @pages == old @pages, every page in old @holders { @holders.has(page) }
+    invariant every page: PageNumber {
+      if @is_waiting(page) { @need_of(page) >= need or @need_of(page) > @spare_registers }
+    }
+
     while need <= @spare_registers and not @waiting[need - 1].is_empty() {
+      invariant @pages == old @pages, every page in old @holders { @holders.has(page) }
+      invariant every page: PageNumber {
+        if @is_waiting(page) { @need_of(page) >= need or @need_of(page) > @spare_registers }
+      }
+
       @promote(@waiting[need - 1].key_at(0))
     }
   }
@@ -70,6 +151,11 @@ pub fn Planner.give_out_spares(edit self) {
 
 // Counts a needless trap against a page, if giving it registers could have prevented that.
 pub fn Planner.blame(edit self, page: PageNumber) {
+  claim @has_same_needs(old self), @holders == old @holders
+  claim every other: PageNumber {
+    @traps_of(other) == (old self).traps_of(other) + Int(other == page and @is_waiting(page))
+  }
+
   if @need(page) == 0 or @holders.has(page) { return }
   if @pages[page].traps == 0 { @contenders.push(page) }
   @pages[page].traps += 1
@@ -79,53 +165,150 @@ pub fn Planner.blame(edit self, page: PageNumber) {
 pub fn Planner.end_round(edit self, steps: Int) {
   require steps > 0
 
-  // The holders bid first, and at least 1, so that the registers only move for a gain.
-  var auction = Auction.new()
-  for page in copy @holders {
-    auction.offer(Bid { page, need: @need(page), worth: @reheat(page, steps) + 1 })
+  spec before = old self
+  claim @has_same_needs(before), @wastes_none(), @has_reheated(before, steps)
+
+  // No other set of pages that fits in the registers is worth more.
+  claim every rival: List<PageNumber> {
+    if before.cost(rival) <= register_count {
+      before.worth(rival, steps) <= before.worth(@holders, steps)
+    }
   }
 
-  for i in 0..@contenders.size {
-    page = @contenders[i]
+  auction = @collect_bids(steps)
+  winners = auction.winners()
+  @hand_over(winners)
+  proof more_pages_are_worth_more(before, winners, @holders, steps)
+}
+
+// Whether a round has passed, in which each page that neither held registers nor trapped lost half
+// of its heat.
+pub spec fn Planner.has_reheated(self, before: Planner, steps: Int) -> Bool {
+  @round == before.round + 1
+    and @pages.size == before.pages.size
+    and every page, state in before.pages {
+      @pages[page].traps == 0
+        and @pages[page].heat_in(@round)
+          == if before.holders.any(each => each == page) or state.traps > 0 {
+            state.next_heat(before.round, steps)
+          } else {
+            state.heat_in(before.round) / 2
+          }
+    }
+}
+
+// Starts the next round, and returns an auction in which each holder and contender bid its heat.
+fn Planner.collect_bids(edit self, steps: Int) -> Auction {
+  require steps > 0
+
+  spec before = old self
+  claim @has_same_needs(before), @has_reheated(before, steps)
+  claim every bid in result.offered() { @need_of(bid.page) > 0 }
+  claim every pages: List<PageNumber> {
+    total_worth(result.offered(), pages) == before.worth(pages, steps)
+      and total_need(result.offered(), pages) == before.cost(pages)
+  }
+
+  // The holders bid first, and at least 1, so that the registers only move for a gain.
+  var auction = Auction.new()
+  for done, page in @holders {
+    invariant is_partly_reheated(before, @pages, done, 0, steps)
+    invariant has_bids_so_far(before, auction.offered(), done, 0, steps)
+
+    edit state = @pages[page]
+    bid = Bid { page, need: state.need, worth: state.reheat(@round, steps) + 1 }
+    proof holder_bids(before, auction.offered(), bid, done, steps)
+    auction.offer(bid)
+  }
+
+  for done, page in @contenders {
+    invariant is_partly_reheated(before, @pages, @holders.size, done, steps)
+    invariant has_bids_so_far(before, auction.offered(), @holders.size, done, steps)
+
+    proof contender_bids(before, auction.offered(), done, steps)
     if @holders.has(page) { continue }
-    worth = @reheat(page, steps)
-    if @need(page) > 0 { auction.offer(Bid { page, need: @need(page), worth }) }
+    edit state = @pages[page]
+    worth = state.reheat(@round, steps)
+    if state.need > 0 { auction.offer(Bid { page, need: state.need, worth }) }
+  }
+
+  prove every page: PageNumber {
+    has_had_its_turn(before, page, @holders.size, @contenders.size)
+      == (@holders.has(page) or traps_at(before.pages, page) > 0)
+  }
+
+  prove every page in 0..@pages.size {
+    if page < 1 << 20 {
+      before.contenders.has(page) == (before.pages[page].traps > 0)
+    }
   }
 
   @contenders.clear()
   @round += 1
-  while @holders.last() is some(page) { @demote(page) }
-  for page in auction.winners() { @promote(page) }
+  auction
+}
+
+// Takes the registers back, and gives them to these pages and then to any that fit in the rest.
+fn Planner.hand_over(edit self, winners: [PageNumber]) {
+  proved require are_distinct(winners), every page in winners { @need_of(page) > 0 }
+  claim @wastes_none(), @pages == old @pages, @round == old @round
+  claim every page in winners { @holders.has(page) }
+
+  while @holders.last() is some(page) {
+    invariant @pages == old @pages
+
+    @demote(page)
+  }
+
+  for done, page in winners {
+    invariant @pages == old @pages, @holders == winners[..done]
+
+    @promote(page)
+  }
+
   @give_out_spares()
 }
 
 // Works out a holder's or a contender's heat for the next round, and returns it.
-fn Planner.reheat(edit self, page: PageNumber, steps: Int) -> Size {
+fn Page.reheat(edit self, round: Int, steps: Int) -> Size {
   require steps > 0
+  claim result == (old self).next_heat(round, steps)
+  claim @need == old @need, @traps == 0, @heat == result, @heat_round == round + 1
 
-  edit state = @pages[page]
-  idle_rounds = @round - state.heat_round
-  before = if idle_rounds < 32 { Int(state.heat) >> idle_rounds } else { 0 }
-  heat = if state.traps == 0 {
+  idle_rounds = round - @heat_round
+  before = if idle_rounds < 32 { Int(@heat) >> idle_rounds } else { 0 }
+  proof halving_is_a_shift(@heat, idle_rounds)
+  heat = if @traps == 0 {
     before - before / 8
   } else {
-    (before + Int(state.traps) * full_heat / steps) / 2
+    (before + Int(@traps) * full_heat / steps) / 2
   }
 
-  state = Page { need: state.need, heat: u32(heat), heat_round: @round + 1 }
+  self = Page { need: @need, heat: u32(heat), heat_round: round + 1 }
   heat
 }
 
 fn Planner.need(self, page: PageNumber) -> Int { @pages[page].need }
 
 fn Planner.promote(edit self, page: PageNumber) {
-  @waiting[@need(page) - 1].swap_remove(page)
+  proved require @is_waiting(page)
+  claim @holders == old @holders + [page],
+    @pages == old @pages,
+    @spare_registers < old @spare_registers
+
+  need = @need(page)
+  @waiting[need - 1].swap_remove(page)
   @holders.push(page)
-  @spare_registers -= @need(page)
+  @spare_registers -= need
 }
 
 fn Planner.demote(edit self, page: PageNumber) {
-  @holders.retain(holder => holder != page)
-  @waiting[@need(page) - 1].add(page)
-  @spare_registers += @need(page)
+  proved require @holders.has(page)
+  claim not @holders.has(page), @pages == old @pages
+
+  need = @need(page)
+  at = @holders.find(page) else panic("only a holder is demoted")
+  @holders.remove(at)
+  @waiting[need - 1].add(page)
+  @spare_registers += need
 }
