@@ -31,6 +31,7 @@ spec fn spans_in_block(bits: [u8], block: Int) -> Int {
 
 pub fn Coverage.new(memory_size: MemorySize) -> Coverage {
   claim every address: Int { not result.is_watched(address) }
+  claim every page: PageNumber { result.spans_on(page) == 0 }
 
   pages = hardware.page_count(memory_size)
   Coverage {
@@ -42,6 +43,10 @@ pub fn Coverage.new(memory_size: MemorySize) -> Coverage {
 
 pub spec fn Coverage.is_watched(self, address: Int) -> Bool {
   0 <= address < 8 * @bits.size and ((@bits[address / 8] >> (address % 8)) & 1) == 1
+}
+
+pub spec fn Coverage.spans_on(self, page: PageNumber) -> Int {
+  if page < @span_counts.size { @span_counts[page] } else { 0 }
 }
 
 // Whether any of these bytes is watched.
@@ -66,8 +71,17 @@ pub fn Coverage.set(edit self, range: Range, is_watched: Bool) {
       == if range.has(address) { is_watched } else { (old self).is_watched(address) }
   }
 
+  claim every page: PageNumber {
+    range.reaches(page) or @spans_on(page) == (old self).spans_on(page)
+  }
+
   var at: MemorySize = range.start
   while at < range.end {
+    invariant at >= range.start
+    invariant every page: PageNumber {
+      range.reaches(page) or @spans_on(page) == (old self).spans_on(page)
+    }
+
     (block, offset) = (at / block_size, at % block_size)
     size = min(range.end - at, block_size - offset)
     @set_in_block(block, offset, size, is_watched)
@@ -84,6 +98,10 @@ fn Coverage.set_in_block(edit self, block: Int, offset: Int, size: Int, is_watch
       } else {
         (old self).is_watched(address)
       }
+  }
+
+  claim every page: PageNumber {
+    page == block / blocks_per_page or @spans_on(page) == (old self).spans_on(page)
   }
 
   before = @load_block(block)
@@ -135,6 +153,7 @@ fn with_run(bits: u64, offset: Int, size: Int, value: Bool) -> u64 {
 
 // How many watch registers it would take to cover a page's watched bytes.
 pub fn Coverage.span_count(self, page: PageNumber) -> Int {
+  claim result == @spans_on(page)
   claim every address in page * page_size..(page + 1) * page_size {
     if @is_watched(address) { result > 0 }
   }
@@ -152,7 +171,7 @@ pub fn Coverage.span_count(self, page: PageNumber) -> Int {
 // Adds those spans to a list, in order. They have each of the page's watched bytes once, and no
 // other byte.
 pub fn Coverage.add_spans(self, page: PageNumber, edit spans: List<Span>) {
-  claim spans.size == old spans.size + @span_count(page)
+  claim spans.size == old spans.size + @spans_on(page)
   claim every address: Int {
     times_covered(spans, address)
       == times_covered(old spans, address)

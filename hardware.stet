@@ -45,6 +45,10 @@ pub fn Range.last_page(self) -> PageNumber { (@end - 1) / page_size }
 
 pub spec fn Range.has(self, address: Int) -> Bool { @start <= address < @end }
 
+pub spec fn Range.reaches(self, page: Int) -> Bool {
+  @start < (page + 1) * page_size and page * page_size < @end
+}
+
 pub fn Range.overlaps(self, other: Range) -> Bool {
   claim result == any address: Int { @has(address) and other.has(address) }
 

@@ -100,7 +100,7 @@ spec fn Page.next_heat(self, round: Int, steps: Int) -> Int {
 }
 
 pub fn Planner.new(memory_size: MemorySize) -> Planner {
-  claim every page: PageNumber { result.need_of(page) == 0 }
+  claim result.holders.is_empty(), every page: PageNumber { result.need_of(page) == 0 }
 
   Planner { pages: List.filled(hardware.page_count(memory_size), Page {}) }
 }

@@ -73,6 +73,9 @@ pub type Watcher<T: Target + Owned> {
   }
   claim every id: WatchId { Int(id) <= @last_id or not @ranges.has(id) }
 
+  // The planner knows how many registers each page would take.
+  claim every page: PageNumber { knows_need(@planner, @coverage, page) }
+
 // Whether any watch has this byte.
 pub spec fn Watcher.watches(self, address: Int) -> Bool {
   any id: WatchId { @range_of(id) is some(range) and range.has(address) }
@@ -350,6 +353,24 @@ fn Watcher.count_needless_trap(edit self, range: SmallRange) {
   claim if (old self).is_armed() { @is_armed() and @target.has_same_data(old @target) }
 
   @stats.needless_traps += 1
+  @blame_pages(range)
+  @traps_this_round += 1
+  if @traps_this_round == @traps_per_round { @end_round() }
+}
+
+// Counts a needless trap once against each of its pages, if registers could have prevented it.
+fn Watcher.blame_pages(edit self, range: SmallRange) {
+  spec is_avoidable = range.first_page() == range.last_page()
+    or (old @coverage).spans_on(range.first_page()) + (old @coverage).spans_on(range.last_page())
+      <= hardware.register_count
+  claim identical(self, Watcher { ..old self, planner: @planner }),
+    @planner.holders == old @planner.holders
+  claim every page: PageNumber {
+    @planner.traps_of(page)
+      == (old @planner).traps_of(page)
+        + Int(is_avoidable and range.reaches(page) and (old @planner).is_waiting(page))
+  }
+
   (first, last) = (range.first_page(), range.last_page())
   if first == last {
     @planner.blame(first)
@@ -358,9 +379,6 @@ fn Watcher.count_needless_trap(edit self, range: SmallRange) {
     @planner.blame(first)
     @planner.blame(last)
   }
-
-  @traps_this_round += 1
-  if @traps_this_round == @traps_per_round { @end_round() }
 }
 
 fn Watcher.end_round(edit self) {
@@ -416,6 +434,10 @@ fn Watcher.cover(edit self, gap: Range, is_watched: Bool) {
 
   @coverage.set(gap, is_watched)
   for page in gap.first_page()..gap.last_page() + 1 {
+    invariant every other: PageNumber {
+      knows_need(@planner, @coverage, other) or page <= other <= gap.last_page()
+    }
+
     invariant if T.is_proved and (old self).can_install() {
       @target.has_same_data(old @target) and every address: Int {
         if @coverage.is_watched(address) {
@@ -456,6 +478,11 @@ fn Watcher.install_plan(edit self) {
   @spans.clear()
   for done, page in @planner.holders {
     invariant @installed == @planner.holders[..done]
+    invariant @spans.size == @planner.holders[..done].sum(each => @planner.need_of(each))
+    invariant if T.is_proved {
+      every each in @installed { not @target.traps_page(each) }
+    }
+
     invariant if is_sound {
       @target.has_same_data(old @target) and every address: Int {
         if @coverage.is_watched(address) {
@@ -480,7 +507,7 @@ fn Watcher.install_plan(edit self) {
 }
 
 fn load_registers<T: Target + Owned>(edit target: T, spans: [Span]) {
-  require spans.size <= hardware.register_count
+  proved require spans.size <= hardware.register_count
   claim if T.is_proved {
     target.has_same_data(old target) and target.has_same_pages(old target) and every address: Int {
       if coverage.times_covered(spans, address) > 0 { target.traps_byte(address) }

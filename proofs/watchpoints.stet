@@ -6,10 +6,19 @@ spec fn Watcher.is_bitmap_right(self) -> Bool {
   every address: Int { @coverage.is_watched(address) == @tree.covers(address) }
 }
 
+spec fn knows_need(planner: Planner, coverage: Coverage, page: PageNumber) -> Bool {
+  planner.need_of(page)
+    == if coverage.spans_on(page) <= hardware.register_count { coverage.spans_on(page) } else { 0 }
+}
+
+// Whether every marked byte traps, and no page that has won registers is still trapped.
 spec fn Watcher.is_trapping(self) -> Bool {
-  @can_install() and every address: Int {
-    if @coverage.is_watched(address) { @target.traps_byte(address) }
-  }
+  @can_install()
+    and (every page in @planner.holders { @installed.has(page) })
+    and (every page in @installed { not @target.traps_page(page) })
+    and every address: Int {
+      if @coverage.is_watched(address) { @target.traps_byte(address) }
+    }
 }
 
 // Whether the only watched pages that aren't trapped are those that install_plan will see to.
