@@ -289,22 +289,44 @@ fn Forest.join(edit self, left: Link, middle: Link, right: Link) -> Link {
   claim is_joined(old self, left, middle, right, self, result)
 
   if @height(left) > @height(right) + 1 {
-    (outer, inner) = (@nodes[left].left, @nodes[left].right)
-    if @height(outer) >= @height(inner) { return @rotate_right(left, middle, right) }
-    proof take_apart(@nodes, left)
-    turned = @rotate_left(outer, left, inner)
-    proof can_replace(old self, self, left, turned, middle, right)
-    @rotate_right(turned, middle, right)
+    is_straight = @height(@nodes[left].left) >= @height(@nodes[left].right)
+    if is_straight {
+      @rotate_right(left, middle, right)
+    } else {
+      @rotate_left_right(left, middle, right)
+    }
   } else if @height(right) > @height(left) + 1 {
-    (inner, outer) = (@nodes[right].left, @nodes[right].right)
-    if @height(outer) >= @height(inner) { return @rotate_left(left, middle, right) }
-    proof take_apart(@nodes, right)
-    turned = @rotate_right(inner, right, outer)
-    proof can_replace(old self, self, right, turned, middle, left)
-    @rotate_left(left, middle, turned)
+    is_straight = @height(@nodes[right].right) >= @height(@nodes[right].left)
+    if is_straight {
+      @rotate_left(left, middle, right)
+    } else {
+      @rotate_right_left(left, middle, right)
+    }
   } else {
     @attach(left, middle, right)
   }
+}
+
+// Joins the three with the left subtree's right child as the new top.
+fn Forest.rotate_left_right(edit self, left: Link, middle: Link, right: Link) -> Link {
+  proved require can_join(@nodes, left, middle, right), left != nil, @nodes[left].right != nil
+  claim is_joined(old self, left, middle, right, self, result)
+
+  proof take_apart(@nodes, left)
+  turned = @rotate_left(@nodes[left].left, left, @nodes[left].right)
+  proof can_replace(old self, self, left, turned, middle, right)
+  @rotate_right(turned, middle, right)
+}
+
+// Joins the three with the right subtree's left child as the new top.
+fn Forest.rotate_right_left(edit self, left: Link, middle: Link, right: Link) -> Link {
+  proved require can_join(@nodes, left, middle, right), right != nil, @nodes[right].left != nil
+  claim is_joined(old self, left, middle, right, self, result)
+
+  proof take_apart(@nodes, right)
+  turned = @rotate_right(@nodes[right].left, right, @nodes[right].right)
+  proof can_replace(old self, self, right, turned, middle, left)
+  @rotate_left(left, middle, turned)
 }
 
 // Joins the three with the left subtree's top as the new top.
@@ -324,7 +346,24 @@ fn Forest.rotate_left(edit self, left: Link, middle: Link, right: Link) -> Link 
 
   (inner, outer) = (@nodes[right].left, @nodes[right].right)
   proof take_apart(@nodes, right)
-  @attach(@attach(left, middle, inner), right, outer)
+  lower = @attach(left, middle, inner)
+
+  // These steps make the proof much quicker, which every project that imports this has to repeat.
+  proof {
+    is_untouched(old @nodes, @nodes, outer)
+    prove @nodes[right] == (old @nodes)[right] and not has_link(@nodes, lower, right)
+    prove every link: Link {
+      not (has_link(@nodes, lower, link) and has_link(@nodes, outer, link))
+    }
+
+    prove every entry: Entry {
+      if has_entry(old @nodes, left, entry) { entry.is_before(@nodes[right].entry) }
+    }
+
+    prove can_join(@nodes, lower, right, outer)
+  }
+
+  @attach(lower, right, outer)
 }
 
 fn Forest.attach(edit self, left: Link, middle: Link, right: Link) -> Link {
