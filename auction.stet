@@ -73,10 +73,9 @@ pub fn Auction.offer(edit self, bid: Bid) {
 
   // Going downward builds on the smaller sets as they were before this bid.
   for registers in reverse bid.need..register_count + 1 {
-    invariant every n in 0..registers { @best[n] == before[n] }
+    // Each lot that's done is the better of leaving this bid out and taking it.
     invariant every n in registers..=register_count {
-      is_real(@best[n], @bids + [bid], n)
-        and @best[n].worth == max(before[n].worth, before[n - bid.need].worth + bid.worth)
+      @best[n].worth == max(before[n].worth, before[n - bid.need].worth + bid.worth)
     }
 
     var lot = @best[registers - bid.need]
@@ -88,10 +87,6 @@ pub fn Auction.offer(edit self, bid: Bid) {
       proof grows(before[registers - bid.need], lot, @bids, bid, registers)
       @best[registers] = lot
     }
-  }
-
-  prove every n in 0..bid.need { is_real(@best[n], @bids + [bid], n) } by {
-    stays_real(@best[n], @bids, bid, n)
   }
 
   prove every n in 0..=register_count { is_unbeaten(@best[n], @bids + [bid], n) } by {

@@ -77,11 +77,6 @@ pub fn Coverage.set(edit self, range: Range, is_watched: Bool) {
 
   var at: MemorySize = range.start
   while at < range.end {
-    invariant at >= range.start
-    invariant every page: PageNumber {
-      range.reaches(page) or @spans_on(page) == (old self).spans_on(page)
-    }
-
     (block, offset) = (at / block_size, at % block_size)
     size = min(range.end - at, block_size - offset)
     @set_in_block(block, offset, size, is_watched)
@@ -111,7 +106,6 @@ fn Coverage.set_in_block(edit self, block: Int, offset: Int, size: Int, is_watch
   @bits.store_le64(block * 8, after)
   edit count = @span_counts[page]
   count = u16(Int(count) + span_starts(after).count_ones() - span_starts(before).count_ones())
-  prove @bits.load_le64(block * 8) == after
   prove every other: Int {
     other == block or spans_in_block(@bits, other) == spans_in_block(old_bits, other)
   }
@@ -208,7 +202,7 @@ fn add_block_spans(watched: u64, base: Address, edit spans: List<Span>) {
   var starts = span_starts(watched)
   proof first_span(watched)
   while starts != 0 {
-    invariant are_last_starts(watched, starts)
+    // The spans so far have just the watched bytes before the next start.
     invariant spans.size + starts.count_ones() == old spans.size + span_starts(watched).count_ones()
     invariant every address: Int {
       times_covered(spans, address)

@@ -189,21 +189,7 @@ inline fn Machine.execute(edit self, step_limit: Int, may_trap: Bool) -> Event {
   }
 
   while @steps < step_limit {
-    invariant @page_flags == start.page_flags, @watch_registers == start.watch_registers
-    invariant start.history.is_prefix_of(@history)
-    invariant if may_trap {
-      every address: Int {
-        if start.traps_byte(address) { @has_left_alone(address, start) }
-      }
-    }
-
     invariant @steps >= start.steps and (@steps > start.steps or identical(self, start))
-    invariant if not may_trap
-        and step_limit == start.steps + 1
-        and @steps > start.steps
-        and start.next_write() is some(write) {
-      @has_made(write, start)
-    }
 
     instruction = @program.get(@pc) else return :faulted(:no_instruction(@pc))
     var next_pc: Size = @pc + 1

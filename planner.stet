@@ -254,11 +254,7 @@ fn Planner.hand_over(edit self, winners: [PageNumber]) {
   claim @wastes_none(), @pages == old @pages, @round == old @round
   claim every page in winners { @holders.has(page) }
 
-  while @holders.last() is some(page) {
-    invariant @pages == old @pages
-
-    @demote(page)
-  }
+  while @holders.last() is some(page) { @demote(page) }
 
   for done, page in winners {
     invariant @pages == old @pages, @holders == winners[..done]

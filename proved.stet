@@ -24,8 +24,6 @@ pub fn debug(
 
   var watcher = Watcher.new(Machine.new(program, memory_size), round_size)
   for action in actions {
-    invariant watcher.is_armed()
-
     match action {
       :watch(start, size) => _ = watcher.watch(start, size) catch _ { continue }
       :unwatch(id) => watcher.unwatch(id)

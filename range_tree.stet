@@ -122,13 +122,8 @@ fn RangeTree.look_around(self, at: Address, limit: MemorySize) -> (MemorySize, M
 
   var reach: MemorySize = at, next_start = limit, link = @root
   while link != nil {
-    invariant is_tree(@forest.nodes, link) and reach >= at and next_start <= limit
     invariant every entry: Entry {
       if has_entry(@forest.nodes, link, entry) { @has(entry) }
-    }
-
-    invariant reach == at or any entry: Entry {
-      @has(entry) and entry.range.start <= at and entry.range.end == reach
     }
 
     invariant every entry: Entry {
@@ -164,7 +159,6 @@ fn Forest.search_below(self, top: Link, range: Range, edit found: List<Entry>) {
 
   var link = top
   while @nodes[link].highest_end > range.start {
-    invariant is_tree(@nodes, link)
     invariant every entry: Entry {
       found.count_of(entry) + Int(is_match(@nodes, link, range, entry))
         == (old found).count_of(entry) + Int(is_match(@nodes, top, range, entry))

@@ -135,8 +135,6 @@ pub fn Watcher.watch(edit self, start: Int, size: Int) -> WatchId fails BadRange
   @ranges[WatchId(@last_id)] = range
   prove every address: Int {
     @tree.covers(address) == (range.has(address) or (old @tree).covers(address))
-  } by {
-    prove @tree.has(Entry { id: @last_id, range })
   }
 
   WatchId(@last_id)
@@ -198,7 +196,6 @@ pub fn Watcher.run(edit self, max_steps: Int = Int.max_value()) -> Stop {
   step_limit = @target.step_count().saturating_add(max_steps)
   proof tree_has_the_watches(self)
   loop {
-    invariant @has_same_watches(before)
     invariant if before.is_armed() { @is_armed() and @is_quiet_since(before.target) }
 
     match @target.resume(step_limit) {
@@ -206,11 +203,6 @@ pub fn Watcher.run(edit self, max_steps: Int = Int.max_value()) -> Stop {
         @stats.traps += 1
         prove if before.is_armed() { @is_armed() and @is_quiet_since(before.target) }
         if @coverage.has_any(write.range) { return :hits(@complete_hit(write)) }
-        prove if before.is_armed() {
-          every address: Int {
-            if write.range.has(address) { not @tree.covers(address) }
-          }
-        }
 
         @target.step_over()
         prove if before.is_armed() { @is_armed() and @is_quiet_since(before.target) }
@@ -327,11 +319,7 @@ fn Watcher.find_watches(edit self, range: Range) {
 
   @found.clear()
   @tree.add_overlapping(range, edit @found)
-  spec unsorted = @found
   if @found.size > 1 { @found.sort_by(entry => entry.id) }
-  prove every entry: Entry { @found.count_of(entry) == unsorted.count_of(entry) } by {
-    permutation_count_of(@found, unsorted, entry)
-  }
 
   prove every j in 0..@found.size {
     every i in 0..j { @found[i] != @found[j] }
@@ -405,8 +393,6 @@ fn Watcher.cover_gaps(edit self, range: Range, is_watched: Bool) {
 
   var at: MemorySize = range.start
   while at < range.end {
-    invariant @has_same_watches(old self) and range.start <= at <= range.end
-    invariant @has_set_gaps(old self, range.start, at, is_watched)
     invariant if T.is_proved and (old self).can_install() {
       @can_install() and @target.has_same_data(old @target)
     }

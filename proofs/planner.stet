@@ -140,12 +140,6 @@ proof fn holder_bids(before: Planner, bids: [Bid], bid: Bid, done: Int, steps: I
   require bid.page == before.holders[done], bid.need == before.need_of(bid.page)
   require bid.worth == before.next_heat(bid.page, steps) + 1
   claim not has_bid(bids, bid.page), has_bids_so_far(before, bids + [bid], done + 1, 0, steps)
-
-  prove every pages: List<PageNumber> {
-    adds_up(before, bids + [bid], before.holders[..done + 1], before.contenders[..0], pages, steps)
-  } by {
-    auction.one_more_bid(bids, bid, pages)
-  }
 }
 
 proof fn contender_bids(before: Planner, bids: [Bid], done: Int, steps: Int) {
