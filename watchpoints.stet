@@ -113,6 +113,7 @@ pub fn Watcher.new(take target: T, traps_per_round: RoundSize = 256) -> Watcher<
 pub fn Watcher.watch(edit self, start: Int, size: Int) -> WatchId fails BadRange {
   claim fails == (size <= 0 or start < 0 or start + size > (old @target).memory_size())
   claim if fails { identical(self, old self) }
+  claim if succeeds { Int(result) == old @last_id + 1 and @last_id == Int(result) }
   claim if succeeds {
     (old self).range_of(result) is none
       and @range_of(result) is some(range)
@@ -143,6 +144,7 @@ pub fn Watcher.watch(edit self, start: Int, size: Int) -> WatchId fails BadRange
 // Ends a watch. Returns false if there's no such watch.
 pub fn Watcher.unwatch(edit self, id: WatchId) -> ignorable Bool {
   claim result == ((old self).range_of(id) is not none), @range_of(id) is none
+  claim @last_id == old @last_id
   claim every other: WatchId {
     other == id or @range_of(other) == (old self).range_of(other)
   }
@@ -161,7 +163,7 @@ pub fn Watcher.range_of(self, id: WatchId) -> Range? { try @ranges.get(id) }
 // Runs the program until it writes to a watched byte, ends, or has taken `max_steps` more steps.
 pub fn Watcher.run(edit self, max_steps: Int = Int.max_value()) -> Stop {
   spec before = old self
-  claim every id: WatchId { @range_of(id) == before.range_of(id) }
+  claim every id: WatchId { @range_of(id) == before.range_of(id) }, @last_id == before.last_id
   claim if before.is_armed() {
     @is_armed() and before.target.writes().is_prefix_of(@target.writes())
   }
