@@ -6,6 +6,9 @@
   old and new values, and a debugger can skip it.
 - **Which bytes are a hit's old and new value?** A watch can be of any size, so they're the bytes
   that the write and the watch share, and not the whole watched range.
+- **How close to the best placement does rule 7 have to be?** A page that holds registers causes no
+  traps to count, so the watcher goes by each page's recent rate, and traps it now and then to
+  measure it again. A write across two pages counts against both, which can overrate the pair.
 
 ## Rules that must always hold
 1. A write that overlaps my watch by even one byte is reported exactly once for that watch.

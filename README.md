@@ -80,19 +80,41 @@ Adding or removing a small watch takes about 1 µs among 10,000 and 3 µs among 
 all 4 GiB at once takes under a second. The bitmap takes up to an eighth of the machine's memory.
 
 ## What's proved, and what's tested
-These parts are proved, for every call that returns:
-- Two ranges are found to overlap exactly when they share a byte, and their intersection is exactly
-  the bytes that they share.
-- Marking or clearing a range in the bitmap changes those bytes and no others, and the bitmap flags
-  a write exactly when one of its bytes is marked.
-- The arithmetic that splits a 64-byte block makes aligned spans of 1, 2, 4 or 8 bytes, which cover
-  each watched byte once and no other byte.
-- The machine's test for a trap says yes exactly when a store overlaps a watch register or reaches a
-  trapped page.
-- Cutting some bytes out of a written value gives just those bytes.
+These are proved for every call that returns, after any series of `watch`, `unwatch` and `run`, with
+any pokes and changes to the general registers or `pc` between them (proved.stet):
+- Every watched byte is in a register's span or on a trapped page, wherever the registers have moved.
+- A run never gets past a write to a watched byte, even one that stores the same value. It stops
+  just after it, with one hit for each watch that the write overlaps, oldest first, and no other.
+- Each hit has the instruction, exactly the shared bytes, and their true old and new values. No
+  watched byte changes during a run without a hit.
+- A run stops for nothing else but a halt, a fault or the end of its steps. So the hits depend only
+  on the watches and the program's writes, and not on the registers.
+- `watch` fails just when its bytes are empty or outside memory, and otherwise gives an id that was
+  never used. `unwatch` ends just that watch. Neither changes another watch or the program's memory.
+- The spans that are loaded cover each of a page's watched bytes once and no other byte. They never
+  need more than four registers, and a page that wins registers isn't trapped.
+- Blaming a needless trap counts it once against each of its pages that registers could have helped.
+  At the end of a round, each page's heat follows planner.stet's formula, and no set of that round's
+  holders and blamed pages that fits is worth more than the one that's chosen.
 
-That these add up to the right hits is only tested. So are the interval tree, the choice of pages,
-the loading of the registers and the machine's instructions. The tests compare every stop with a
-plain version that checks each store against each watch, while watches come and go and the registers
-move. One runs 100,000 watches and 2,000,000 stores. Indexes and sums that the compiler can't prove
-safe are checked at run time.
+Where the proofs stop:
+- They're about the package's Machine, whose stores are recorded in a list that only proofs see. For
+  your own Target they hold only if it sets `is_proved` and proves the claims in hardware.stet.
+- They don't hold if you set the target's watch registers or page traps yourself, or replace it.
+- They don't show that a call ends, or that it never panics. Indexes and sums that the compiler can't
+  prove safe are checked at run time.
+
+These are only tested:
+- **The machine's instructions, and that watching doesn't change what a program computes.** The tests
+  compare every stop with a plain version that has its own interpreter. Its drawn programs load,
+  compute addresses, branch, halt and fault, with pokes between runs. One script runs 100,000 watches
+  and 2,000,000 stores, while watches come and go.
+- **That the hottest pages are the right ones,** including that each needless trap is blamed and when
+  a round ends. On 100 drawn loops, there are at most 25% more needless traps than the best fixed
+  placement gives, and 5% in total. On 100 more, where writes may cross pages, it's 50% and 5%. Those
+  are measurements, and not limits for every program.
+- That a run takes no more steps than it's given, that the spans are the fewest possible, that no
+  page is trapped or register set without need, that the tree stays balanced, and the `stats`.
+
+A project that imports this package proves its internal preconditions again. The first `stet prove`
+there takes up to a minute longer for that.
