@@ -91,8 +91,8 @@ any pokes and changes to the general registers or `pc` between them (proved.stet
   on the watches and the program's writes, and not on the registers.
 - `watch` fails just when its bytes are empty or outside memory, and otherwise gives an id that was
   never used. `unwatch` ends just that watch. Neither changes another watch or the program's memory.
-- The spans that are loaded cover each of a page's watched bytes once and no other byte. They never
-  need more than four registers, and a page that wins registers isn't trapped.
+- A page is split into spans that cover each of its watched bytes once and no other byte. The chosen
+  pages never have more than four in all, and a page that wins registers isn't trapped.
 - Blaming a needless trap counts it once against each of its pages that registers could have helped.
   At the end of a round, each page's heat follows planner.stet's formula, and no set of that round's
   holders and blamed pages that fits is worth more than the one that's chosen.
