@@ -1,5 +1,6 @@
 // Tests where the registers go in programs that alternate between fast and slow loops.
 
+import random
 import watchpoints { Watcher }
 import watchpoints/machine { Instruction, Machine, Operand }
 
@@ -43,6 +44,55 @@ fn Scene.actual_traps(self) -> Int {
 
   expect watcher.run() == :halted
   watcher.stats.needless_traps
+}
+
+// Tries every fixed set of pages that fits in the registers.
+fn Scene.fewest_traps(self) -> Int {
+  var fewest = Int.max_value()
+  for set in 0..1 << @needs.size {
+    var registers = 0, traps = 0
+    for page, need in @needs {
+      if ((set >> page) & 1) == 1 { registers += need } else { traps += @stores_to(page) }
+    }
+
+    if registers <= 4 { fewest = min(fewest, traps) }
+  }
+
+  fewest
+}
+
+fn Scene.stores_to(self, page: Int) -> Int {
+  repeats * @phases.sum(phase => phase.passes * phase.pages.count(each => each == page))
+}
+
+// The phases differ widely both in length and in speed.
+fn random_scene(seed: Int) -> Scene {
+  var rng = random.new(seed), phases = List<Phase>()
+  needs = List.filled_by(2 + rng.below(3), _ => 2 + rng.below(3))
+  for _ in 0..2 + rng.below(3) {
+    pages = List.filled_by(1 + rng.below(2), _ => rng.below(needs.size))
+    passes = (100 + rng.below(100)) << rng.below(7)
+    phases.push(Phase { pages, passes, pause: 1 << rng.below(9) })
+  }
+
+  Scene { needs, phases }
+}
+
+test "drawn programs with phases have at most three times the best fixed placement's traps" {
+  set_time_limit(120s)
+
+  // The registers start on pages that may be the wrong ones, and take a round or two to leave them.
+  while_settling = 2 * 256
+  var total_actual = 0, total_fewest = 0
+  for seed in 0..200 {
+    scene = random_scene(seed)
+    (actual, fewest) = (scene.actual_traps(), scene.fewest_traps())
+    expect actual <= 3 * fewest + while_settling
+    (total_actual, total_fewest) = (total_actual + actual, total_fewest + fewest)
+  }
+
+  // On the whole, following the phases should beat staying put.
+  expect total_actual <= total_fewest
 }
 
 test "a short burst doesn't keep the registers from a slower page with far more writes" {
