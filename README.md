@@ -63,7 +63,8 @@ tests/own_target.tests does.
   and the program goes on. Otherwise an interval tree finds the watches.
 - After each round of needless traps, the registers go to the set of pages that fits and has lately
   caused the most of them per instruction. A page that holds registers can't be seen to go quiet, so
-  its score fades, and now and then it's trapped for a round to measure it again.
+  its score fades, and now and then it's trapped for a round to measure it again. That happens soon
+  at first, in case it won with a short burst, and less often each time that it's still busy.
 
 ## Speed
 These are from bench/, on one core. Each time is for a store and five other emulated instructions,
@@ -111,8 +112,9 @@ These are only tested:
   and 2,000,000 stores, while watches come and go.
 - **That the hottest pages are the right ones,** including that each needless trap is blamed and when
   a round ends. On 100 drawn loops, there are at most 25% more needless traps than the best fixed
-  placement gives, and 5% in total. On 100 more, where writes may cross pages, it's 50% and 5%. Those
-  are measurements, and not limits for every program.
+  placement gives, and 5% in total. On 100 more, where writes may cross pages, it's 50% and 5%. On 200
+  programs that alternate fast and slow loops, it's at most three times as many plus two rounds, and
+  no more in total. Those are measurements, and not limits for every program.
 - That a run takes no more steps than it's given, that the spans are the fewest possible, that no
   page is trapped or register set without need, that the tree stays balanced, and the `stats`.
 

@@ -8,6 +8,10 @@
 // instruction. A page that holds registers doesn't trap, so nothing shows whether it's still busy.
 // Its heat fades slowly instead, until a rival outbids it. If it's still busy, it then wins its
 // registers back in the next round.
+//
+// A short burst of writes has as high a rate as a page that's always busy. So a holder is at first
+// only believed to save as many traps a round as it was last seen to cause. That credit grows each
+// time that it loses its registers and is found to be still busy.
 
 part proofs/planner
 
@@ -16,6 +20,9 @@ import ./hardware { MemorySize, PageNumber, register_count }
 
 // The heat of a page on which every instruction traps needlessly.
 const full_heat = 1 << 30
+
+// With less, a steady page is trapped more often. With more, a burst keeps its registers longer.
+const credit_growth = 4
 
 type Page {
   // The page's number of spans if the registers could cover them, and otherwise 0.
@@ -28,6 +35,12 @@ type Page {
   // only worked out when it's read, so that a round doesn't have to visit every page.
   heat: u32 = 0,
   heat_round: Int = 0,
+
+  // The most traps a round that it's believed to save while it holds registers.
+  credit: u32 = 0,
+
+  // Whether it held registers all through the round before `heat_round`.
+  was_holder: Bool = false,
 }
 
 pub type Planner {
@@ -91,12 +104,17 @@ pub spec fn Planner.cost(self, pages: [PageNumber]) -> Int {
 // A page's heat at the start of a round.
 spec fn Page.heat_in(self, round: Int) -> Int { halved(@heat, round - @heat_round) }
 
-// A holder's heat loses an eighth, and a contender's moves halfway to its rate in this round.
+// A holder's heat loses an eighth, and is at most the rate that its credit would make in this
+// round. A contender's moves halfway to its rate in this round.
 spec fn Page.next_heat(self, round: Int, steps: Int) -> Int {
   claim result >= 0
 
   heat = @heat_in(round)
-  if @traps == 0 { heat - heat / 8 } else { (heat + @traps * full_heat / max(steps, 1)) / 2 }
+  if @traps == 0 {
+    min(heat - heat / 8, @credit * full_heat / max(steps, 1))
+  } else {
+    (heat + @traps * full_heat / max(steps, 1)) / 2
+  }
 }
 
 pub fn Planner.new(memory_size: MemorySize) -> Planner {
@@ -275,13 +293,28 @@ fn Page.reheat(edit self, round: Int, steps: Int) -> Size {
   before = if idle_rounds < 32 { Int(@heat) >> idle_rounds } else { 0 }
   proof halving_is_a_shift(@heat, idle_rounds)
   heat = if @traps == 0 {
-    before - before / 8
+    min(before - before / 8, Int(@credit) * full_heat / steps)
   } else {
     (before + Int(@traps) * full_heat / steps) / 2
   }
 
-  self = Page { need: @need, heat: u32(heat), heat_round: round + 1 }
+  self = Page {
+    need: @need,
+    heat: u32(heat),
+    heat_round: round + 1,
+    credit: @next_credit(round),
+    was_holder: @traps == 0,
+  }
+
   heat
+}
+
+fn Page.next_credit(self, round: Int) -> u32 {
+  if @traps == 0 { return @credit }
+
+  // No round has more traps than a u32 holds, so at that much the credit is no limit at all.
+  is_still_busy = @was_holder and @heat_round == round
+  if is_still_busy { max(@credit, @traps).saturating_mul(credit_growth) } else { @traps }
 }
 
 fn Planner.need(self, page: PageNumber) -> Int { @pages[page].need }

@@ -66,3 +66,23 @@ test "a steady page beats one that's a little busier for a single round" {
   planner.play_round([(2, 300), (3, 400)])
   expect planner.holders == [2]
 }
+
+test "a page that's still busy after losing its registers keeps them longer the next time" {
+  var planner = planner_of(2), stays = List<Int>()
+  for _ in 0..3 {
+    for _ in 0..256 { planner.blame(1) }
+    planner.end_round(256)
+
+    // Page 0 is a thousand times quieter.
+    var rounds = 0
+    while planner.holders == [1] {
+      for _ in 0..256 { planner.blame(0) }
+      planner.end_round(256_000)
+      rounds += 1
+    }
+
+    stays.push(rounds)
+  }
+
+  expect 1 <= stays[0] <= 3 and stays[0] < stays[1] < stays[2]
+}
