@@ -130,3 +130,11 @@ test "a page that outgrows the registers gives them all up" {
   _ = watcher.watch(100, 1)
   expect trapped_pages(watcher) == [0]
 }
+
+test "a machine that's taken from another watcher leaves that one's traps behind" {
+  var first = watcher_for([Store { address: 2000 }, Store { address: 4096 }])
+  _ = first.watch(0, 100)
+  _ = first.watch(4096, 8)
+  var second = Watcher.new(first.target)
+  expect second.run() == :halted and second.stats.traps == 0
+}
