@@ -98,6 +98,12 @@ pub fn Watcher.new(take target: T, traps_per_round: RoundSize = 256) -> Watcher<
   claim if T.is_proved { result.is_armed() }
   claim every id: WatchId { result.range_of(id) is none }
 
+  // With nothing watched, nothing traps, whatever the machine was used for before.
+  claim if T.is_proved {
+    result.target.has_same_data(old target)
+      and every address in 0..(old target).memory_size() { not result.target.traps_byte(address) }
+  }
+
   (size, round_start_step) = (target.memory_size(), target.step_count())
   Watcher {
     target,

@@ -136,11 +136,23 @@ fn meddle(edit rng: random.Rng, edit machine: Machine, edit model: Model) {
   }
 }
 
+// Leaves some traps set, as an earlier debugger might.
+fn with_old_traps(edit rng: random.Rng, take machine: Machine) -> Machine {
+  for _ in 0..rng.below(4) {
+    start = random_address(edit rng)
+    machine.set_watch_register(rng.below(4), Range { start, end: start + 1 })
+    machine.set_page_trap(random_address(edit rng) / 4096, true)
+  }
+
+  machine
+}
+
 // Takes both versions through a drawn debugging session, and returns the stops that they agreed on.
 fn compare_session(edit rng: random.Rng, machine: Machine) -> List<Stop> {
   // With short rounds the registers are always on the move, and with the longest they never are.
   traps_per_round = [1, 2, 5, 30, 0xffff_ffff][rng.below(5)]
-  var watcher = Watcher.new(machine, traps_per_round), stops = List<Stop>()
+  var watcher = Watcher.new(with_old_traps(edit rng, machine), traps_per_round)
+  var stops = List<Stop>()
   var model = Model { program: machine.program, memory: List.filled(memory_size, u8(0)) }
   most_watches = 2 + rng.below(16)
   for _ in 0..150 {
