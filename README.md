@@ -39,7 +39,7 @@ with `stet build demo/main.stet -o tmp/demo`, and run `tmp/demo`.
 
 | Call | What it does |
 |-|-|
-| `Watcher.new(machine)` | Takes over a machine. A second argument sets how many needless traps make a round (256). |
+| `Watcher.new(machine)` | Takes over a machine, and clears its watch registers and page traps. A second argument sets how many needless traps make a round (256). |
 | `watch(start, size)` | Watches bytes at any alignment, and returns an id. It fails if they're empty or not all in memory. |
 | `unwatch(id)` | Ends a watch, and says whether there was one. |
 | `range_of(id)` | Returns a watch's bytes. |
@@ -83,6 +83,7 @@ all 4 GiB at once takes under a second. The bitmap takes up to an eighth of the 
 ## What's proved, and what's tested
 These are proved for every call that returns, after any series of `watch`, `unwatch` and `run`, with
 any pokes and changes to the general registers or `pc` between them (proved.stet):
+- A new watcher traps nothing, and leaves the program's memory as it was.
 - Every watched byte is in a register's span or on a trapped page, wherever the registers have moved.
 - A run never gets past a write to a watched byte, even one that stores the same value. It stops
   just after it, with one hit for each watch that the write overlaps, oldest first, and no other.

@@ -79,7 +79,7 @@ pub data Write { instruction: Int, range: SmallRange }
 pub type Event = trapped(Write) | halted | faulted(Fault) | out_of_steps
 
 // All that the watcher needs of a machine. machine.Machine is one, and your emulator can be
-// another. It has to begin with its watch registers empty and no page trapped.
+// another.
 //
 // The watcher's proofs rest on the claims here. They only bind a Target that sets `is_proved` and
 // gives the spec members, as Machine does. Any other can leave all of those out.

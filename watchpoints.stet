@@ -92,8 +92,8 @@ pub proof fn armed_means_trapped<T: Target + Owned>(watcher: Watcher<T>, address
   tree_has_the_watches(watcher)
 }
 
-// Takes over a machine's watch registers and page traps. Shorter rounds follow a program's changes
-// sooner, but judge its pages on less evidence. They never affect the hits.
+// Takes over a machine's watch registers and page traps, and clears them. Shorter rounds follow a
+// program's changes sooner, but judge its pages on less evidence. They never affect the hits.
 pub fn Watcher.new(take target: T, traps_per_round: RoundSize = 256) -> Watcher<T> {
   claim if T.is_proved { result.is_armed() }
   claim every id: WatchId { result.range_of(id) is none }
@@ -105,6 +105,7 @@ pub fn Watcher.new(take target: T, traps_per_round: RoundSize = 256) -> Watcher<
   }
 
   (size, round_start_step) = (target.memory_size(), target.step_count())
+  clear_traps(edit target, size)
   Watcher {
     target,
     tree: RangeTree.new(),
@@ -113,6 +114,23 @@ pub fn Watcher.new(take target: T, traps_per_round: RoundSize = 256) -> Watcher<
     traps_per_round,
     round_start_step,
   }
+}
+
+fn clear_traps<T: Target + Owned>(edit target: T, memory_size: MemorySize) {
+  claim if T.is_proved {
+    target.has_same_data(old target)
+      and every address in 0..memory_size { not target.traps_byte(address) }
+  }
+
+  for page in 0..hardware.page_count(memory_size) {
+    invariant if T.is_proved {
+      target.has_same_data(old target) and every done in 0..page { not target.traps_page(done) }
+    }
+
+    target.set_page_trap(page, false)
+  }
+
+  load_registers(edit target, [])
 }
 
 // Starts watching `size` bytes. They may have any alignment, and may overlap other watches.
@@ -502,6 +520,10 @@ fn Watcher.install_plan(edit self) {
 
 fn load_registers<T: Target + Owned>(edit target: T, spans: [Span]) {
   proved require spans.size <= hardware.register_count
+  claim if T.is_proved {
+    every i in 0..hardware.register_count { target.watch_register(i) == spans.get(i) }
+  }
+
   claim if T.is_proved {
     target.has_same_data(old target) and target.has_same_pages(old target) and every address: Int {
       if coverage.times_covered(spans, address) > 0 { target.traps_byte(address) }
