@@ -100,3 +100,16 @@ test "a write across two pages counts against both" {
   _ = watcher.run(10_000)
   expect pages_with_registers(watcher) == [2, 3] and watcher.stats.needless_traps == 256
 }
+
+test "a busy page keeps its registers when a watch fills the gaps between its others" {
+  var watcher = watcher_for([1, 1, 1, 1, 0], [bursts([(4, 1)])]).0
+  for offset in [6, 14, 22, 30] { _ = watcher.watch(4 * 4096 + offset, 1) }
+  _ = watcher.run(10_000)
+  expect pages_with_registers(watcher) == [4]
+
+  // The page needs four registers both with and without this.
+  id = watcher.watch(4 * 4096, 32)
+  expect pages_with_registers(watcher) == [4]
+  watcher.unwatch(id)
+  expect pages_with_registers(watcher) == [4]
+}
