@@ -229,3 +229,38 @@ test "reassigning registers never changes the list of hits" {
 
   expect total_moves > 1000
 }
+
+// Expects each page that had a register, and is now trapped, not to fit beside those that kept one.
+fn expect_fair_losses(before: [Span?], machine: Machine, watches: [Watch]) {
+  holders = before.filter_map(span => (try span).start / 4096)
+  kept = machine.watch_registers.count(span => span is some(it) and holders.has(it.start / 4096))
+  for page in holders {
+    if machine.is_page_trapped(page) { expect kept + plain_spans(watches, page).size > 4 }
+  }
+}
+
+test "a change of watches only takes a page's registers if it no longer fits" (seed: u32) {
+  // The program keeps the first two pages busy, so that they win the registers whenever they can.
+  store = Instruction.store(Operand { width: :one, base: 0, offset: 2000 }, 0)
+  other_store = Instruction.store(Operand { width: :one, base: 0, offset: 6000 }, 0)
+  var watcher = Watcher.new(Machine.new([store, other_store, :jump(0)], memory_size), 4)
+
+  // The rest are always ready to take any that come free.
+  for page in 2..8 { _ = watcher.watch(page * 4096, 8) }
+
+  // The watches are crowded where the two pages meet, so that they fill and open each other's gaps.
+  var rng = random.new(seed), watches = List<Watch>()
+  for _ in 0..100 {
+    expect watcher.run(30) == :out_of_steps
+    before = watcher.target.watch_registers
+    if rng.below(5) >= watches.size {
+      size = 1 << rng.below(6)
+      start = 4096 + (rng.below(64) - 32) / size * size - if rng.chance(0.3) { size / 2 } else { 0 }
+      watches.push(Watch { id: watcher.watch(start, size), start, size })
+    } else {
+      expect watcher.unwatch(watches.remove(rng.below(watches.size)).id)
+    }
+
+    expect_fair_losses(before, watcher.target, watches)
+  }
+}
