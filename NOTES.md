@@ -28,4 +28,6 @@
 - Only needless traps earn a page registers. Hits don't, since they'd stop the program anyway.
 - A needless write across two pages counts against both. It counts against neither if the registers
   can't cover both at once, since it would trap wherever they were.
+- Adding or removing a watch only takes a page's registers if it no longer fits beside the other
+  pages that had some.
 - No page is trapped while there are enough idle registers to cover it, and a tie never moves them.

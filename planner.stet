@@ -123,16 +123,15 @@ pub fn Planner.new(memory_size: MemorySize) -> Planner {
   Planner { pages: List.filled(hardware.page_count(memory_size), Page {}) }
 }
 
-// Records that a page's watched bytes have changed. If it held registers, it keeps them as long as
-// there are enough. Call give_out_spares after the last change.
+// Records that a page's watched bytes have changed, and takes any registers that it held. After the
+// last change, call give_back and then give_out_spares.
 pub fn Planner.set_span_count(edit self, page: PageNumber, span_count: Int) {
   claim @need_of(page) == if span_count <= register_count { span_count } else { 0 }
   claim every other: PageNumber {
     other == page or @need_of(other) == (old self).need_of(other)
   }
 
-  was_holder = @holders.has(page)
-  if was_holder { @demote(page) }
+  if @holders.has(page) { @demote(page) }
   need_before = @need(page)
   if need_before > 0 { @waiting[need_before - 1].swap_remove(page) }
 
@@ -140,9 +139,25 @@ pub fn Planner.set_span_count(edit self, page: PageNumber, span_count: Int) {
   spec before = @pages
   @pages[page].need = u8(need)
   prove @holders.sum(each => need_at(@pages, each)) == @holders.sum(each => need_at(before, each))
-  if need == 0 { return }
-  @waiting[need - 1].add(page)
-  if was_holder and need <= @spare_registers { @promote(page) }
+  if need > 0 { @waiting[need - 1].add(page) }
+}
+
+// Gives registers to each of these pages that still fits. This has to wait for the last change,
+// since a page may need more partway through than it does at the end.
+pub fn Planner.give_back(edit self, pages: [PageNumber]) {
+  claim @pages == old @pages, every page in old @holders { @holders.has(page) }
+  claim every page in pages {
+    if @is_waiting(page) { @need_of(page) > @spare_registers }
+  }
+
+  for done, page in pages {
+    invariant @pages == old @pages, every holder in old @holders { @holders.has(holder) }
+    invariant every earlier in pages[..done] {
+      if @is_waiting(earlier) { @need_of(earlier) > @spare_registers }
+    }
+
+    if 0 < @need(page) <= @spare_registers and not @holders.has(page) { @promote(page) }
+  }
 }
 
 // Makes sure that no page is trapped while there are enough idle registers to cover it.

@@ -34,8 +34,9 @@ test "a page's traps from long ago don't win it the registers" {
 test "a page keeps its registers when its watches change but still fit" {
   var planner = planner_of(3)
   planner.play_round([(2, 10)])
-  planner.set_span_count(2, 3)
+  planner.set_span_count(2, each(3, 5))
   planner.set_span_count(2, 4)
+  planner.give_back([2])
   planner.give_out_spares()
   expect planner.holders == [2]
 }

@@ -428,6 +428,7 @@ fn Watcher.cover_gaps(edit self, range: Range, is_watched: Bool) {
     at = gap.end
   }
 
+  @planner.give_back(@installed)
   @planner.give_out_spares()
   @install_plan()
 }
