@@ -102,3 +102,20 @@ test "a short burst doesn't keep the registers from a slower page with far more 
   // With the registers always on page 1, just the bursts would trap.
   expect Scene { needs: [4, 4], phases: [burst, steady] }.actual_traps() <= 2 * repeats * 600
 }
+
+test "a page's next burst isn't taken as a sign that it was busy all along" {
+  phases = [
+    Phase { pages: [1, 1], passes: 167, pause: 32 },
+    Phase { pages: [0], passes: 302, pause: 2 },
+    Phase { pages: [1], passes: 2512, pause: 256 },
+  ]
+  scene = Scene { needs: [3, 2], phases }
+  expect scene.actual_traps() <= 3 * scene.fewest_traps()
+}
+
+test "nor is taking turns with an equally busy page during a burst" {
+  burst = Phase { pages: [0, 1], passes: 1416, pause: 8 }
+  steady = Phase { pages: [0], passes: 10_304, pause: 128 }
+  scene = Scene { needs: [3, 2], phases: [steady, burst] }
+  expect scene.actual_traps() <= 3 * scene.fewest_traps()
+}
