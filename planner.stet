@@ -10,8 +10,8 @@
 // registers back in the next round.
 //
 // A short burst of writes has as high a rate as a page that's always busy. So a holder is at first
-// only believed to save as many traps a round as it was last seen to cause. That credit grows each
-// time that it loses its registers and is found to be still busy.
+// only believed to save as many traps a round as it was last seen to cause. That credit grows when
+// it loses its registers, and its rate then shows that they were saving more.
 
 part proofs/planner
 
@@ -21,7 +21,8 @@ import ./hardware { MemorySize, PageNumber, register_count }
 // The heat of a page on which every instruction traps needlessly.
 const full_heat = 1 << 30
 
-// With less, a steady page is trapped more often. With more, a burst keeps its registers longer.
+// The most that a page's credit is multiplied by at a time. With less, a steady page is trapped
+// more often. With more, a burst keeps its registers longer.
 const credit_growth = 4
 
 type Page {
@@ -39,8 +40,8 @@ type Page {
   // The most traps a round that it's believed to save while it holds registers.
   credit: u32 = 0,
 
-  // Whether it held registers all through the round before `heat_round`.
-  was_holder: Bool = false,
+  // The length of the round before `heat_round` if it held registers all through that, or else 0.
+  held_steps: Int = 0,
 }
 
 pub type Planner {
@@ -317,19 +318,26 @@ fn Page.reheat(edit self, round: Int, steps: Int) -> Size {
     need: @need,
     heat: u32(heat),
     heat_round: round + 1,
-    credit: @next_credit(round),
-    was_holder: @traps == 0,
+    credit: @next_credit(round, steps),
+    held_steps: if @traps == 0 { steps } else { 0 },
   }
 
   heat
 }
 
-fn Page.next_credit(self, round: Int) -> u32 {
-  if @traps == 0 { return @credit }
+fn Page.next_credit(self, round: Int, steps: Int) -> u32 {
+  require steps > 0
 
-  // No round has more traps than a u32 holds, so at that much the credit is no limit at all.
-  is_still_busy = @was_holder and @heat_round == round
-  if is_still_busy { max(@credit, @traps).saturating_mul(credit_growth) } else { @traps }
+  if @traps == 0 { return @credit }
+  if @heat_round != round { return @traps }
+
+  // If it has just lost its registers, this is what they saved in its last round with them, going
+  // by its rate now. It's doubled because rounds vary in length.
+  saved = i128(@traps) * @held_steps / steps
+  earned = min(2 * saved, credit_growth * i128(@credit))
+
+  // No round has more traps than a u32 holds, so that much credit is no limit at all.
+  max(@traps, u32.of(earned) else u32.max_value())
 }
 
 fn Planner.need(self, page: PageNumber) -> Int { @pages[page].need }

@@ -68,22 +68,32 @@ test "a steady page beats one that's a little busier for a single round" {
   expect planner.holders == [2]
 }
 
-test "a page that's still busy after losing its registers keeps them longer the next time" {
-  var planner = planner_of(2), stays = List<Int>()
-  for _ in 0..3 {
-    for _ in 0..256 { planner.blame(1) }
-    planner.end_round(256)
+// Gives page 1 a round at full speed, and counts the rounds for which it then keeps the registers
+// from page 0, which is a thousand times quieter.
+fn Planner.stay_after_burst(edit self) -> Int {
+  for _ in 0..256 { @blame(1) }
+  @end_round(256)
 
-    // Page 0 is a thousand times quieter.
-    var rounds = 0
-    while planner.holders == [1] {
-      for _ in 0..256 { planner.blame(0) }
-      planner.end_round(256_000)
-      rounds += 1
-    }
-
-    stays.push(rounds)
+  var rounds = 0
+  while @holders == [1] {
+    for _ in 0..256 { @blame(0) }
+    @end_round(256_000)
+    rounds += 1
   }
 
+  rounds
+}
+
+test "a page that's still busy after losing its registers keeps them longer the next time" {
+  var planner = planner_of(2)
+  stays = [planner.stay_after_burst(), planner.stay_after_burst(), planner.stay_after_burst()]
   expect 1 <= stays[0] <= 3 and stays[0] < stays[1] < stays[2]
+}
+
+test "a page that was quiet for a round after losing them doesn't" {
+  var planner = planner_of(2)
+  for _ in 0..3 {
+    expect 1 <= planner.stay_after_burst() <= 3
+    planner.play_round([])
+  }
 }
