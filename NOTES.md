@@ -8,7 +8,16 @@
   that the write and the watch share, and not the whole watched range.
 - **How close to the best placement does rule 7 have to be?** A page that holds registers causes no
   traps to count, so the watcher goes by each page's recent rate, and traps it now and then to
-  measure it again. A write across two pages counts against both, which can overrate the pair.
+  measure it again. A write across two pages counts against both, which can overrate the pair. Steady
+  loops take about 5% more needless traps than the best fixed placement, and up to about 50% more.
+  Programs with fast and slow phases take fewer in total, but the worst of 4,000 took 3.6 times as
+  many.
+- **Should it be impossible to go around the watcher?** `target` is public so that a debugger can
+  poke it. Putting an earlier snapshot there loses hits without warning or makes `run` panic, and
+  stepping it directly loses that step's hit. Making it read-only would rule those out, but every
+  caller that pokes would have to change.
+- **Should another emulator's instruction be able to make several writes?** Today each write has to
+  count as a step. If a whole round of needless traps passes in one step, `run` panics.
 
 ## Rules that must always hold
 1. A write that overlaps my watch by even one byte is reported exactly once for that watch.
@@ -30,4 +39,6 @@
   can't cover both at once, since it would trap wherever they were.
 - Adding or removing a watch only takes a page's registers if it no longer fits beside the other
   pages that had some.
-- No page is trapped while there are enough idle registers to cover it, and a tie never moves them.
+- No page is trapped while there are enough idle registers to cover it.
+- A tie in score never moves the registers. But a holder's score fades, so equally busy pages take
+  turns with them.

@@ -50,11 +50,15 @@ with `stet build demo/main.stet -o tmp/demo`, and run `tmp/demo`.
 A hit's `range` is the bytes that the write and the watch share, and its values are the
 little-endian numbers in those bytes.
 
+**Don't replace `target`, set its traps, or call its `resume` or `step_over`.** Hits can then be
+missed without warning, and a later `run` may panic. To take one step, call `run(1)`. To go back to
+an earlier state, keep a copy of the whole watcher.
+
 ## The machine
 It has up to 4 GiB of memory in pages of 4,096 bytes, and a store writes 1, 2, 4 or 8 bytes at any
 alignment. A watch register covers an aligned span of 1, 2, 4 or 8 bytes. machine.stet lists the
 instructions. To watch an emulator of your own, implement hardware.stet's `Target`, as
-tests/own_target.tests does.
+tests/own_target.tests does. If one of its instructions makes several writes, count each as a step.
 
 ## How it works
 - Each page's watched bytes are split into the fewest spans that cover exactly them. A page either
@@ -86,7 +90,8 @@ any pokes and changes to the general registers or `pc` between them (proved.stet
 - A new watcher traps nothing, and leaves the program's memory as it was.
 - Every watched byte is in a register's span or on a trapped page, wherever the registers have moved.
 - A run never gets past a write to a watched byte, even one that stores the same value. It stops
-  just after it, with one hit for each watch that the write overlaps, oldest first, and no other.
+  before any further write, with one hit for each watch that the write overlaps, oldest first, and
+  no other.
 - Each hit has the instruction, exactly the shared bytes, and their true old and new values. No
   watched byte changes during a run without a hit.
 - A run stops for nothing else but a halt, a fault or the end of its steps. So the hits depend only
@@ -102,7 +107,7 @@ any pokes and changes to the general registers or `pc` between them (proved.stet
 Where the proofs stop:
 - They're about the package's Machine, whose stores are recorded in a list that only proofs see. For
   your own Target they hold only if it sets `is_proved` and proves the claims in hardware.stet.
-- They don't hold if you set the target's watch registers or page traps yourself, or replace it.
+- They don't hold if you replace the target, run it, or set its watch registers or page traps.
 - They don't show that a call ends, or that it never panics. Indexes and sums that the compiler can't
   prove safe are checked at run time.
 
@@ -116,8 +121,9 @@ These are only tested:
   placement gives, and 5% in total. On 100 more, where writes may cross pages, it's 50% and 5%. On 200
   programs that alternate fast and slow loops, it's at most three times as many plus two rounds, and
   no more in total. Those are measurements, and not limits for every program.
-- That a run takes no more steps than it's given, that the spans are the fewest possible, that no
-  page is trapped or register set without need, that the tree stays balanced, and the `stats`.
+- That a run takes no more steps than it's given, and none after a hit. That the spans are the fewest
+  possible, that no page is trapped or register set without need, and that a page keeps its registers
+  when its watches change but still fit. That the tree stays balanced, and the `stats`.
 
 A project that imports this package proves its internal preconditions again. The first `stet prove`
 there takes up to a minute longer for that.

@@ -79,7 +79,8 @@ pub data Write { instruction: Int, range: SmallRange }
 pub type Event = trapped(Write) | halted | faulted(Fault) | out_of_steps
 
 // All that the watcher needs of a machine. machine.Machine is one, and your emulator can be
-// another.
+// another. A step makes at most one write, so an instruction that makes several has to count each
+// as a step of its own.
 //
 // The watcher's proofs rest on the claims here. They only bind a Target that sets `is_proved` and
 // gives the spec members, as Machine does. Any other can leave all of those out.
@@ -100,7 +101,7 @@ pub trait Target {
   // This never changes.
   memory_size(self) -> MemorySize
 
-  // How many instructions have completed.
+  // How many instructions have completed. It never goes down.
   step_count(self) -> Int
 
   // Returns the little-endian number in these bytes, which are in memory.

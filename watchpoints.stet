@@ -46,7 +46,8 @@ pub type RoundSize = Int where 1 <= it < 1 << 32
 
 pub type Watcher<T: Target + Owned> {
   // Between runs, a debugger may read and change the machine's memory and general registers. Its
-  // watch registers and page traps belong to the watcher, so don't set those, or replace it.
+  // watch registers and page traps belong to the watcher, so don't set those, replace it, or run it
+  // yourself. Any of those can lose hits.
   pub target: T,
   pub readonly stats: Stats = Stats {},
   ranges: Map<WatchId, Range> = Map(),

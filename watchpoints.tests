@@ -138,3 +138,14 @@ test "a machine that's taken from another watcher leaves that one's traps behind
   var second = Watcher.new(first.target)
   expect second.run() == :halted and second.stats.traps == 0
 }
+
+test "a copy of a watcher is a snapshot that can be run again" {
+  var watcher = watcher_for([Store { address: 2000 }, Store { address: 5, value: 9 }])
+  id = watcher.watch(5, 1)
+  snapshot = watcher
+  expect watcher.run() == :hits([hit(id, 3, 5, 1, (0, 9))])
+  watcher.unwatch(id)
+
+  watcher = copy snapshot
+  expect watcher.run() == :hits([hit(id, 3, 5, 1, (0, 9))])
+}
