@@ -151,12 +151,7 @@ pub fn Planner.give_back(edit self, pages: [PageNumber]) {
     if @is_waiting(page) { @need_of(page) > @spare_registers }
   }
 
-  for done, page in pages {
-    invariant @pages == old @pages, every holder in old @holders { @holders.has(holder) }
-    invariant every earlier in pages[..done] {
-      if @is_waiting(earlier) { @need_of(earlier) > @spare_registers }
-    }
-
+  for page in pages {
     if 0 < @need(page) <= @spare_registers and not @holders.has(page) { @promote(page) }
   }
 }

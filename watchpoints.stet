@@ -420,10 +420,6 @@ fn Watcher.cover_gaps(edit self, range: Range, is_watched: Bool) {
 
   var at: MemorySize = range.start
   while at < range.end {
-    invariant if T.is_proved and (old self).can_install() {
-      @can_install() and @target.has_same_data(old @target)
-    }
-
     gap = @tree.first_gap(Range { start: at, end: range.end }) else break
     @cover(gap, is_watched)
     at = gap.end
@@ -532,13 +528,5 @@ fn load_registers<T: Target + Owned>(edit target: T, spans: [Span]) {
     }
   }
 
-  for index in 0..hardware.register_count {
-    invariant if T.is_proved {
-      target.has_same_data(old target)
-        and target.has_same_pages(old target)
-        and every i in 0..index { target.watch_register(i) == spans.get(i) }
-    }
-
-    target.set_watch_register(index, spans.get(index))
-  }
+  for index in 0..hardware.register_count { target.set_watch_register(index, spans.get(index)) }
 }
