@@ -1,0 +1,53 @@
+// Tests taking a watcher back, or forward, to a saved machine.
+
+import watchpoints { Hit, Stats, Stop, WatchId, Watcher }
+import watchpoints/hardware { Range }
+import watchpoints/machine { Machine, Operand }
+
+// Stores 42 in the four bytes at 100, and halts.
+fn storing_42(memory_size: Int = 8192) -> Machine {
+  Machine.new(
+    [:set(1, 42), :store(Operand { width: :four, base: 0, offset: 100 }, 1), :halt],
+    memory_size,
+  )
+}
+
+// That store's hit on the first watch.
+fn first_watch_sees(old_value: u64, new_value: u64) -> Stop {
+  range = Range { start: 100, end: 104 }
+  :hits([Hit { watch: WatchId(1), instruction: 1, range, old_value, new_value }])
+}
+
+test "a watch that was added after a machine was saved is hit on that machine" {
+  var watcher = Watcher.new(storing_42())
+  saved = watcher.target
+  expect watcher.run() == :halted
+  expect watcher.watch(100, 4) == WatchId(1)
+
+  watcher.target = saved
+  expect watcher.run() == first_watch_sees(0, 42)
+  expect watcher.run() == :halted
+}
+
+test "a watch that was removed after a machine was saved leaves no trap on that machine" {
+  var watcher = Watcher.new(storing_42())
+  id = watcher.watch(100, 4)
+  saved = watcher.target
+  watcher.unwatch(id)
+
+  watcher.target = saved
+  expect watcher.run() == :halted and watcher.stats == Stats {}
+  expect watcher.watch(100, 4) == WatchId(2)
+}
+
+test "the step count goes back with the machine, and the stats go on counting" {
+  operand = Operand { width: :four, base: 0, offset: 2000 }
+  var watcher = Watcher.new(Machine.new([:store(operand, 0), :jump(0)], 8192))
+  _ = watcher.watch(64, 40)
+  saved = watcher.target
+  expect watcher.run(1000) == :out_of_steps
+
+  watcher.target = saved
+  expect watcher.run(1000) == :out_of_steps
+  expect watcher.target.step_count() == 1000 and watcher.stats.needless_traps == 1000
+}
