@@ -9,6 +9,7 @@ pub type Action =
   | watch(Int, Int)
   | unwatch(WatchId)
   | run(Int)
+  | restore(Machine)
   | poke(SmallRange, u64)
   | set_register(Register, u64)
   | set_pc(Size)
@@ -28,6 +29,7 @@ pub fn debug(
       :watch(start, size) => _ = watcher.watch(start, size) catch _ { continue }
       :unwatch(id) => watcher.unwatch(id)
       :run(max_steps) => _ = watcher.run(max_steps)
+      :restore(saved) => watcher.target = saved
       :poke(range, value) => watcher.target.poke(range, value)
       :set_register(register, value) => watcher.target.registers[register] = value
       :set_pc(pc) => watcher.target.pc = pc

@@ -147,6 +147,18 @@ fn with_old_traps(edit rng: random.Rng, take machine: Machine) -> Machine {
   machine
 }
 
+// Both versions, as they were at some point in a session.
+data Saved { machine: Machine, model: Model }
+
+// Takes both versions back or forward to a saved point. Only the watches stay as they are.
+fn go_to(edit rng: random.Rng, saved: Saved, edit watcher: Watcher<Machine>, edit model: Model) {
+  stats = watcher.stats
+  watcher.target = with_old_traps(edit rng, saved.machine)
+  model = Model { ..saved.model, watches: model.watches }
+  expect watcher.stats == stats and watcher.target.memory == model.memory
+  expect_tight_traps(watcher.target, model.watches)
+}
+
 // Takes both versions through a drawn debugging session, and returns the stops that they agreed on.
 fn compare_session(edit rng: random.Rng, machine: Machine) -> List<Stop> {
   // With short rounds the registers are always on the move, and with the longest they never are.
@@ -154,8 +166,14 @@ fn compare_session(edit rng: random.Rng, machine: Machine) -> List<Stop> {
   var watcher = Watcher.new(with_old_traps(edit rng, machine), traps_per_round)
   var stops = List<Stop>()
   var model = Model { program: machine.program, memory: List.filled(memory_size, u8(0)) }
+  var saves = [Saved { machine, model }].list()
   most_watches = 2 + rng.below(16)
   for _ in 0..150 {
+    if rng.chance(0.05) { saves.push(Saved { machine: watcher.target, model }) }
+    if rng.chance(0.05) {
+      go_to(edit rng, saves[rng.below(saves.size)], edit watcher, edit model)
+    }
+
     if rng.chance(0.2) { meddle(edit rng, edit watcher.target, edit model) }
     if rng.chance(0.6) {
       max_steps = rng.below(60)
