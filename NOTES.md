@@ -20,7 +20,8 @@
   count as a step. If a whole round of needless traps passes in one step, `run` panics.
 
 ## Rules that must always hold
-1. A write that overlaps my watch by even one byte is reported exactly once for that watch.
+1. A write that overlaps my watch by even one byte is reported exactly once for that watch, also
+   after I've gone back to a saved machine.
 2. A write to neighboring bytes never stops my program.
 3. Each hit tells me the instruction that wrote, and the true old and new values.
 4. Reassigning registers never changes my list of hits.
@@ -32,7 +33,8 @@
 - A run stops just after the write, and returns all of that write's hits together, in the order that
   their watches were added.
 - Two watches on the same bytes are separate, and each gets its own hit. An id is never reused.
-- Reads, and a debugger's own `poke`, are never hits.
+- Reads, a debugger's own `poke`, and going to a saved machine are never hits.
+- Going to a saved machine leaves the registers where they are, and doesn't restart the round.
 - A store that's even partly outside memory faults. It writes nothing, and isn't a hit.
 - Only needless traps earn a page registers. Hits don't, since they'd stop the program anyway.
 - A needless write across two pages counts against both. It counts against neither if the registers

@@ -44,6 +44,7 @@ with `stet build demo/main.stet -o tmp/demo`, and run `tmp/demo`.
 | `unwatch(id)` | Ends a watch, and says whether there was one. |
 | `range_of(id)` | Returns a watch's bytes. |
 | `run(max_steps)` | Runs until a write hits, or the program halts, faults or uses up its steps. By default there's no limit. |
+| `restore(saved)` | Goes back, or forward, to a saved machine, such as an earlier copy of `target`. The watches and `stats` stay as they are, and the saved machine's watch registers and page traps don't matter. It fails, and changes nothing, if the memory is of another size. |
 | `target` | The machine. Between runs, you can use its `peek`, `poke`, `registers` and `pc`. |
 | `stats` | Counts the traps, the needless traps and the registers' moves. |
 
@@ -52,7 +53,7 @@ little-endian numbers in those bytes.
 
 **Don't replace `target`, set its traps, or call its `resume` or `step_over`.** Hits can then be
 missed without warning, and a later `run` may panic. To take one step, call `run(1)`. To go back to
-an earlier state, keep a copy of the whole watcher.
+an earlier state, call `restore`.
 
 ## The machine
 It has up to 4 GiB of memory in pages of 4,096 bytes, and a store writes 1, 2, 4 or 8 bytes at any

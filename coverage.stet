@@ -11,7 +11,7 @@ const block_size = 64
 const blocks_per_page = page_size / block_size
 
 pub type Coverage { bits: List<u8>, span_counts: List<u16> }
-  claim @bits.size == @span_counts.size * (page_size / 8) + 1
+  claim @bits.size == @span_counts.size * (page_size / 8) + 1, @bits[@bits.size - 1] == 0
   claim every page, count in @span_counts {
     count == spans_in(@bits, page * blocks_per_page, (page + 1) * blocks_per_page)
   }
@@ -47,6 +47,14 @@ pub spec fn Coverage.is_watched(self, address: Int) -> Bool {
 
 pub spec fn Coverage.spans_on(self, page: PageNumber) -> Int {
   if page < @span_counts.size { @span_counts[page] } else { 0 }
+}
+
+pub fn Coverage.page_count(self) -> Size {
+  claim every address: Int {
+    if @is_watched(address) { address / page_size < result }
+  }
+
+  @span_counts.size
 }
 
 // Whether any of these bytes is watched.

@@ -29,7 +29,7 @@ pub fn debug(
       :watch(start, size) => _ = watcher.watch(start, size) catch _ { continue }
       :unwatch(id) => watcher.unwatch(id)
       :run(max_steps) => _ = watcher.run(max_steps)
-      :restore(saved) => watcher.target = saved
+      :restore(saved) => watcher.restore(saved) catch _ { continue }
       :poke(range, value) => watcher.target.poke(range, value)
       :set_register(register, value) => watcher.target.registers[register] = value
       :set_pc(pc) => watcher.target.pc = pc

@@ -37,6 +37,14 @@ BadRange is Shown {
   }
 }
 
+pub data WrongMemorySize { expected: MemorySize, found: MemorySize }
+
+WrongMemorySize is Shown {
+  fn text(self) -> Text {
+    "the saved machine has {@found} bytes of memory, and not {@expected}"
+  }
+}
+
 // A trap is needless if its write touched no watched byte. `moves` counts the times that needless
 // traps made a page win registers.
 pub data Stats { traps: Int = 0, needless_traps: Int = 0, moves: Int = 0 }
@@ -63,6 +71,8 @@ pub type Watcher<T: Target + Owned> {
   spans: List<Span> = [],
   traps_per_round: RoundSize,
   traps_this_round: Int = 0,
+
+  // This moves with the step count if that jumps between runs, so that the round keeps its length.
   round_start_step: Int,
 
   // The watches of the latest hit. It's kept so that each hit doesn't allocate another list.
@@ -184,6 +194,37 @@ pub fn Watcher.unwatch(edit self, id: WatchId) -> ignorable Bool {
 
 // Returns a watch's bytes, or none if there's no such watch.
 pub fn Watcher.range_of(self, id: WatchId) -> Range? { try @ranges.get(id) }
+
+// Goes back, or forward, to a saved machine, whatever watch registers and page traps that has. The
+// watches and the stats stay as they are.
+pub fn Watcher.restore(edit self, take saved: T) fails WrongMemorySize {
+  claim fails == ((old saved).memory_size() != (old @target).memory_size())
+  claim if fails { identical(self, old self) }
+  claim every id: WatchId { @range_of(id) == (old self).range_of(id) }
+  claim @last_id == old @last_id, @stats == old @stats
+  claim if (old self).is_armed() { @is_armed() }
+  claim if T.is_proved and succeeds { @target.has_same_data(old saved) }
+
+  (expected, found) = (@target.memory_size(), saved.memory_size())
+  if found != expected { fail WrongMemorySize { expected, found } }
+
+  steps = @steps_this_round()
+  @target = saved
+  @round_start_step = @target.step_count() - steps
+  trap_watched_pages(edit @target, @coverage)
+  @install_plan()
+}
+
+// Traps each page that has a watched byte, and no other.
+fn trap_watched_pages<T: Target + Owned>(edit target: T, marks: Coverage) {
+  claim if T.is_proved {
+    target.has_same_data(old target) and every address: Int {
+      if marks.is_watched(address) { target.traps_page(address / page_size) }
+    }
+  }
+
+  for page in 0..marks.page_count() { target.set_page_trap(page, marks.span_count(page) > 0) }
+}
 
 // Runs the program until it writes to a watched byte, ends, or has taken `max_steps` more steps.
 pub fn Watcher.run(edit self, max_steps: Int = Int.max_value()) -> Stop {
@@ -400,15 +441,18 @@ fn Watcher.end_round(edit self) {
   claim @has_same_watches(old self)
   claim if (old self).is_armed() { @is_armed() and @target.has_same_data(old @target) }
 
-  now = @target.step_count()
-  @planner.end_round(now - @round_start_step)
-  (@traps_this_round, @round_start_step) = (0, now)
+  @planner.end_round(@steps_this_round())
+  (@traps_this_round, @round_start_step) = (0, @target.step_count())
 
   // A page only loses its registers if another page wins them.
   moves = @planner.holders.count(page => not @installed.has(page))
   @stats.moves += moves
   if moves > 0 { @install_plan() }
 }
+
+// An idle emulator may skip to the largest step count, and be taken back to go on with its round.
+// The round is then longer than an Int can hold, and the longest that it can is as good.
+fn Watcher.steps_this_round(self) -> Int { @target.step_count().saturating_sub(@round_start_step) }
 
 // Starts or stops covering the bytes of a range that no watch in the tree has.
 fn Watcher.cover_gaps(edit self, range: Range, is_watched: Bool) {

@@ -60,6 +60,17 @@ fn time_edits(watches: Int, size: Int, region: Int) {
   )
 }
 
+// Goes back to a saved machine that has a watch on every page. That includes copying it.
+fn time_restores(memory_size: Int, times: Int) {
+  var watcher = Watcher.new(Machine.new([], memory_size))
+  saved = watcher.target
+  for page in 0..memory_size / 4096 { _ = watcher.watch(page * 4096, 8) }
+  start = Clock.monotonic()
+  for _ in 0..times { watcher.restore(saved) }
+  elapsed = Clock.monotonic() - start
+  Console.print("{memory_size / megabyte} MB: {per_item(elapsed, times)} to restore")
+}
+
 fn main() {
   time_watches("no watches, 4 busy pages", 0, 0, megabyte, 16_384)
   time_watches("no watches, every page busy", 0, 0, 0, 64 * megabyte)
@@ -72,4 +83,5 @@ fn main() {
   time_edits(1_000_000, 8, 1 << 32)
   time_edits(100_000, 16 * megabyte, 64 * megabyte)
   time_edits(1, 1 << 32, 1 << 32)
+  time_restores(64 * megabyte, 20)
 }

@@ -92,7 +92,7 @@ fn main() {
   var rng = random.new(1)
   stores = random_stores(edit rng)
   var session = Session {
-    watcher: Watcher.new(Machine.new(program_for(stores), memory_size)),
+    watcher: Watcher.new(Machine.new([], memory_size)),
     watches_at: List.filled(region, List<WatchId>()),
   }
 
@@ -100,6 +100,9 @@ fn main() {
   last_byte = session.watcher.watch(memory_size - 1, 1)
   session.watches_at[region - 1].push(last_byte)
   while session.watches.size < 100_000 { session.add_random(edit rng) }
+
+  // The program runs on a machine that has never had any of those watches' traps.
+  session.watcher.restore(Machine.new(program_for(stores), memory_size))
 
   var memory = List.filled(region, u8(0)), hit_count = 0, removals = 0
   for n, store in stores {

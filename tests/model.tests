@@ -153,7 +153,7 @@ data Saved { machine: Machine, model: Model }
 // Takes both versions back or forward to a saved point. Only the watches stay as they are.
 fn go_to(edit rng: random.Rng, saved: Saved, edit watcher: Watcher<Machine>, edit model: Model) {
   stats = watcher.stats
-  watcher.target = with_old_traps(edit rng, saved.machine)
+  watcher.restore(with_old_traps(edit rng, saved.machine))
   model = Model { ..saved.model, watches: model.watches }
   expect watcher.stats == stats and watcher.target.memory == model.memory
   expect_tight_traps(watcher.target, model.watches)

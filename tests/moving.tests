@@ -78,6 +78,20 @@ test "a page that was once very busy doesn't keep its registers from one that's 
   expect pages_with_registers(watcher) == [2]
 }
 
+test "a page wins the registers even if the machine is taken back many times in each round" {
+  var watcher = watcher_for([4, 4, 4], [bursts([(1, 1), (2, 8)])]).0
+  saved = watcher.target
+  for _ in 0..1000 {
+    expect watcher.run(10) == :out_of_steps
+    watcher.restore(saved)
+  }
+
+  // It's just as if the program had gone round its loop that often.
+  var unbroken = watcher_for([4, 4, 4], [bursts([(1, 1), (2, 8)])]).0
+  expect unbroken.run(10_000) == :out_of_steps
+  expect watcher.stats == unbroken.stats and pages_with_registers(watcher) == [2]
+}
+
 test "a busy page is seldom given up for a quieter one" {
   var watcher = watcher_for([4, 4], [bursts([(0, 1), (1, 18)])]).0
   _ = watcher.run(400_000)

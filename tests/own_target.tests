@@ -8,6 +8,7 @@ import watchpoints/hardware {
 // Plays back a recording of one-byte writes. Each adds 1 to its byte.
 type Replay {
   addresses: List<Int>,
+  sleeps_at_end: Bool = false,
   done: Int = 0,
   memory: List<u8> = List.filled(4 * 4096, u8(0)),
   spans: [Span?; 4] = [none; 4],
@@ -28,7 +29,12 @@ Replay is Target {
   fn resume(edit self, step_limit: Int) -> Event {
     if @is_at_trap { panic("resumed without stepping over a trap") }
     while @done < step_limit {
-      at = @addresses.get(@done) else return :halted
+      at = @addresses.get(@done) else {
+        if not @sleeps_at_end { return :halted }
+        @done = step_limit
+        break
+      }
+
       range = Range { start: at, end: at + 1 }
       @is_at_trap = @trapped_pages[at / 4096]
         or @spans.any(span => span is some(bytes) and bytes.overlaps(range))
@@ -65,4 +71,17 @@ test "any Target can be watched" {
   expect seen == [(0x403, 0, 1), (0x405, 1, 2)]
   expect watcher.stats.needless_traps == 2
     and watcher.target.trapped_pages == [true, false, false, false]
+}
+
+test "a machine can be taken back after it has skipped to the largest step count" {
+  var watcher = Watcher.new(Replay { addresses: [0, 0, 0, 64] }, 2)
+  id = watcher.watch(64, 40)
+  saved = watcher.target
+  for _ in 0..2 {
+    watcher.restore(Replay { addresses: [], sleeps_at_end: true })
+    expect watcher.run() == :out_of_steps and watcher.target.step_count() == Int.max_value()
+  }
+
+  watcher.restore(saved)
+  expect watcher.run() is :hits([hit]) and hit.watch == id
 }

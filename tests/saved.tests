@@ -1,6 +1,6 @@
 // Tests taking a watcher back, or forward, to a saved machine.
 
-import watchpoints { Hit, Stats, Stop, WatchId, Watcher }
+import watchpoints { Hit, Stats, Stop, WatchId, Watcher, WrongMemorySize }
 import watchpoints/hardware { Range }
 import watchpoints/machine { Machine, Operand }
 
@@ -24,7 +24,7 @@ test "a watch that was added after a machine was saved is hit on that machine" {
   expect watcher.run() == :halted
   expect watcher.watch(100, 4) == WatchId(1)
 
-  watcher.target = saved
+  watcher.restore(saved)
   expect watcher.run() == first_watch_sees(0, 42)
   expect watcher.run() == :halted
 }
@@ -35,7 +35,7 @@ test "a watch that was removed after a machine was saved leaves no trap on that 
   saved = watcher.target
   watcher.unwatch(id)
 
-  watcher.target = saved
+  watcher.restore(saved)
   expect watcher.run() == :halted and watcher.stats == Stats {}
   expect watcher.watch(100, 4) == WatchId(2)
 }
@@ -47,7 +47,44 @@ test "the step count goes back with the machine, and the stats go on counting" {
   saved = watcher.target
   expect watcher.run(1000) == :out_of_steps
 
-  watcher.target = saved
+  watcher.restore(saved)
   expect watcher.run(1000) == :out_of_steps
   expect watcher.target.step_count() == 1000 and watcher.stats.needless_traps == 1000
+}
+
+test "a machine of another size is refused, and one that no watcher has had isn't" {
+  var watcher = Watcher.new(storing_42())
+  _ = watcher.watch(100, 4)
+  found = each(4096, 8191, 8193)
+  expect watcher.restore(storing_42(found)) fails WrongMemorySize { expected: 8192, .. }
+  expect watcher.run() == first_watch_sees(0, 42)
+
+  watcher.restore(storing_42())
+  expect watcher.run() == first_watch_sees(0, 42)
+  expect "{WrongMemorySize { expected: 8192, found }}"
+    == "the saved machine has {found} bytes of memory, and not 8192"
+}
+
+test "a machine from another watcher brings its program, but not its traps" {
+  var other = Watcher.new(storing_42())
+  _ = other.watch(4096, 100)
+  _ = other.watch(0, 8)
+  expect other.run(1) == :out_of_steps
+
+  var watcher = Watcher.new(Machine.new([:halt], 8192))
+  _ = watcher.watch(100, 4)
+  watcher.restore(other.target)
+  expect watcher.target.watch_registers == [Range { start: 100, end: 104 }, none, none, none]
+  expect not watcher.target.is_page_trapped(1)
+  expect watcher.run(1) == first_watch_sees(0, 42)
+}
+
+test "going forward over a watched write isn't a hit" {
+  var finished = storing_42()
+  expect finished.resume(100) == :halted
+
+  var watcher = Watcher.new(storing_42())
+  _ = watcher.watch(100, 4)
+  watcher.restore(finished)
+  expect watcher.run() == :halted and watcher.target.memory[100] == 42
 }
