@@ -87,6 +87,9 @@ pub type Watcher<T: Target + Owned> {
   // The planner knows how many registers each page would take.
   claim every page: PageNumber { knows_need(@planner, @coverage, page) }
 
+  // Whatever a caller does, every watched byte goes on trapping.
+  claim every pub method { if (old self).is_armed() { @is_armed() } }
+
 // Whether any watch has this byte.
 pub spec fn Watcher.watches(self, address: Int) -> Bool {
   any id: WatchId { @range_of(id) is some(range) and range.has(address) }

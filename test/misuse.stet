@@ -4,10 +4,18 @@
 import exec
 import io
 
-const misuses: List<Text> = ["watcher.target.step_over()", "watcher.target = saved"]
+const misuses: List<Text> = [
+  "watcher.target = saved",
+  "watcher.target.step_over()",
+  "_ = watcher.target.resume(1)",
+  "watcher.target.set_page_trap(0, false)",
+  "watcher.target.set_watch_register(0, none)",
+  "_ = replace(edit watcher.target, saved)",
+  "edit machine = watcher.target; machine.step_over()",
+  "watcher = Watcher \{ ..watcher, target: saved }",
+]
 
-// A program was refused for some other reason.
-data Unexpected { why: Text }
+type Surprise = compiles(Text) | refused_for_another_reason(Text)
 
 // Returns what the compiler says of a program with this line in it, or none if it compiles.
 fn refusal(line: Str) -> Text? {
@@ -34,9 +42,12 @@ fn refusal(line: Str) -> Text? {
 
 fn main() {
   io.make_folders("tmp")
-  if refusal("watcher.restore(saved)") is some(why) { fail Unexpected { why } }
+  if refusal("watcher.restore(saved)") is some(why) {
+    fail Surprise.refused_for_another_reason(why)
+  }
+
   for line in misuses {
-    why = refusal(line) else panic("a misuse compiles")
-    if not why.contains("readonly") { fail Unexpected { why } }
+    why = refusal(line) else fail Surprise.compiles(line)
+    if not why.contains("readonly") { fail Surprise.refused_for_another_reason(why) }
   }
 }
