@@ -12,10 +12,6 @@
   loops take about 5% more needless traps than the best fixed placement, and up to about 50% more.
   Programs with fast and slow phases take fewer in total, but the worst of 4,000 took 3.6 times as
   many.
-- **Should it be impossible to go around the watcher?** `target` is public so that a debugger can
-  poke it. Putting an earlier snapshot there loses hits without warning or makes `run` panic, and
-  stepping it directly loses that step's hit. Making it read-only would rule those out, but every
-  caller that pokes would have to change.
 - **Should another emulator's instruction be able to make several writes?** Today each write has to
   count as a step. If a whole round of needless traps passes in one step, `run` panics.
 

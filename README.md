@@ -45,21 +45,31 @@ with `stet build demo/main.stet -o tmp/demo`, and run `tmp/demo`.
 | `range_of(id)` | Returns a watch's bytes. |
 | `run(max_steps)` | Runs until a write hits, or the program halts, faults or uses up its steps. By default there's no limit. |
 | `restore(saved)` | Goes back, or forward, to a saved machine, such as an earlier copy of `target`. The watches and `stats` stay as they are, and the saved machine's watch registers and page traps don't matter. It fails, and changes nothing, if the memory is of another size. |
-| `target` | The machine. Between runs, you can use its `peek`, `poke`, `registers` and `pc`. |
+| `target` | The machine, which you can read, as with `peek`, `registers` and `pc`, and copy, as in `saved = watcher.target`. |
 | `stats` | Counts the traps, the needless traps and the registers' moves. |
 
 A hit's `range` is the bytes that the write and the watch share, and its values are the
 little-endian numbers in those bytes.
 
-**Don't replace `target`, set its traps, or call its `resume` or `step_over`.** Hits can then be
-missed without warning, and a later `run` may panic. To take one step, call `run(1)`. To go back to
-an earlier state, call `restore`.
+Running `target`, stepping it, setting its traps or assigning to it doesn't compile. To take one
+step, call `run(1)`. Between runs, these functions of the module change the package's Machine:
+
+| Call | What it does |
+|-|-|
+| `watchpoints.poke(edit watcher, range, value)` | Stores up to 8 bytes, which have to be in memory. This is never a hit. |
+| `watchpoints.set_register(edit watcher, register, value)` | Sets a general register. |
+| `watchpoints.set_pc(edit watcher, pc)` | Sets the address of the next instruction. |
 
 ## The machine
 It has up to 4 GiB of memory in pages of 4,096 bytes, and a store writes 1, 2, 4 or 8 bytes at any
 alignment. A watch register covers an aligned span of 1, 2, 4 or 8 bytes. machine.stet lists the
 instructions. To watch an emulator of your own, implement hardware.stet's `Target`, as
 tests/own_target.tests does. If one of its instructions makes several writes, count each as a step.
+
+To change your emulator's state between runs, call
+`watcher.edit_target_bypassing_watcher(emulator => …)`. **That can go around the watcher.** If the
+closure runs or steps the emulator, sets its watch registers or page traps, resizes its memory or
+replaces it, hits can be lost without warning. The package's Machine never needs it.
 
 ## How it works
 - Each page's watched bytes are split into the fewest spans that cover exactly them. A page either
@@ -86,8 +96,8 @@ Adding or removing a small watch takes about 1 µs among 10,000 and 3 µs among 
 all 4 GiB at once takes under a second. The bitmap takes up to an eighth of the machine's memory.
 
 ## What's proved, and what's tested
-These are proved for every call that returns, after any series of `watch`, `unwatch` and `run`, with
-any pokes and changes to the general registers or `pc` between them (proved.stet):
+These are proved for every call that returns, after any series of `watch`, `unwatch`, `run`,
+`restore`, `poke`, `set_register` and `set_pc` (proved.stet):
 - A new watcher traps nothing, and leaves the program's memory as it was.
 - Every watched byte is in a register's span or on a trapped page, wherever the registers have moved.
 - A run never gets past a write to a watched byte, even one that stores the same value. It stops
@@ -99,6 +109,8 @@ any pokes and changes to the general registers or `pc` between them (proved.stet
   on the watches and the program's writes, and not on the registers.
 - `watch` fails just when its bytes are empty or outside memory, and otherwise gives an id that was
   never used. `unwatch` ends just that watch. Neither changes another watch or the program's memory.
+- `restore` fails just when the memory is of another size, and then changes nothing. Otherwise the
+  memory becomes the saved machine's. The watches, their ids and the `stats` stay as they were.
 - A page is split into spans that cover each of its watched bytes once and no other byte. The chosen
   pages never have more than four in all, and a page that wins registers isn't trapped.
 - Blaming a needless trap counts it once against each of its pages that registers could have helped.
@@ -108,15 +120,17 @@ any pokes and changes to the general registers or `pc` between them (proved.stet
 Where the proofs stop:
 - They're about the package's Machine, whose stores are recorded in a list that only proofs see. For
   your own Target they hold only if it sets `is_proved` and proves the claims in hardware.stet.
-- They don't hold if you replace the target, run it, or set its watch registers or page traps.
+- They don't hold after `edit_target_bypassing_watcher`.
 - They don't show that a call ends, or that it never panics. Indexes and sums that the compiler can't
   prove safe are checked at run time.
 
 These are only tested:
 - **The machine's instructions, and that watching doesn't change what a program computes.** The tests
   compare every stop with a plain version that has its own interpreter. Its drawn programs load,
-  compute addresses, branch, halt and fault, with pokes between runs. One script runs 100,000 watches
-  and 2,000,000 stores, while watches come and go.
+  compute addresses, branch, halt and fault, with pokes and restores between runs. One script runs
+  100,000 watches and 2,000,000 stores, while watches come and go.
+- That `restore` brings back the rest of the saved machine, and leaves none of its traps. A script
+  checks that going around the watcher doesn't compile.
 - **That the hottest pages are the right ones,** including that each needless trap is blamed and when
   a round ends. On 100 drawn loops, there are at most 25% more needless traps than the best fixed
   placement gives, and 5% in total. On 100 more, where writes may cross pages, it's 50% and 5%. On 200

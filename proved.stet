@@ -4,7 +4,7 @@ import ./hardware { MemorySize, SmallRange }
 import ./machine { Instruction, Machine, Register }
 import ./watchpoints { WatchId, Watcher }
 
-// All that a debugger is meant to do with a watcher and its machine.
+// All that a debugger can do to a watcher and its machine, short of edit_target_bypassing_watcher.
 pub type Action =
   | watch(Int, Int)
   | unwatch(WatchId)
@@ -30,9 +30,9 @@ pub fn debug(
       :unwatch(id) => watcher.unwatch(id)
       :run(max_steps) => _ = watcher.run(max_steps)
       :restore(saved) => watcher.restore(saved) catch _ { continue }
-      :poke(range, value) => watcher.target.poke(range, value)
-      :set_register(register, value) => watcher.target.registers[register] = value
-      :set_pc(pc) => watcher.target.pc = pc
+      :poke(range, value) => watchpoints.poke(edit watcher, range, value)
+      :set_register(register, value) => watchpoints.set_register(edit watcher, register, value)
+      :set_pc(pc) => watchpoints.set_pc(edit watcher, pc)
     }
   }
 

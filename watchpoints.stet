@@ -12,6 +12,7 @@ import ./coverage { Coverage }
 import ./hardware {
   Fault, MemorySize, PageNumber, Range, SmallRange, Span, Target, Write, page_size,
 }
+import ./machine { Machine, Register }
 import ./planner { Planner }
 import ./range_tree { Entry, RangeTree }
 
@@ -53,10 +54,9 @@ pub data Stats { traps: Int = 0, needless_traps: Int = 0, moves: Int = 0 }
 pub type RoundSize = Int where 1 <= it < 1 << 32
 
 pub type Watcher<T: Target + Owned> {
-  // Between runs, a debugger may read and change the machine's memory and general registers. Its
-  // watch registers and page traps belong to the watcher, so don't set those, replace it, or run it
-  // yourself. Any of those can lose hits.
-  pub target: T,
+  // A debugger can read and copy this. Running it or setting its traps would lose hits, so it can
+  // only be changed through this module.
+  pub readonly target: T,
   pub readonly stats: Stats = Stats {},
   ranges: Map<WatchId, Range> = Map(),
   last_id: Int = 0,
@@ -87,8 +87,10 @@ pub type Watcher<T: Target + Owned> {
   // The planner knows how many registers each page would take.
   claim every page: PageNumber { knows_need(@planner, @coverage, page) }
 
-  // Whatever a caller does, every watched byte goes on trapping.
-  claim every pub method { if (old self).is_armed() { @is_armed() } }
+  // Whatever else a caller does, every watched byte goes on trapping.
+  claim every pub method except [edit_target_bypassing_watcher] {
+    if (old self).is_armed() { @is_armed() }
+  }
 
 // Whether any watch has this byte.
 pub spec fn Watcher.watches(self, address: Int) -> Bool {
@@ -96,7 +98,7 @@ pub spec fn Watcher.watches(self, address: Int) -> Bool {
 }
 
 // Whether every watched byte is in a register's span or on a trapped page. This can't be a claim on
-// the type, since a debugger has access to the target.
+// the type, since edit_target_bypassing_watcher can break it.
 pub spec fn Watcher.is_armed(self) -> Bool { T.is_proved and @is_bitmap_right() and @is_trapping() }
 
 pub proof fn armed_means_trapped<T: Target + Owned>(watcher: Watcher<T>, address: Int) {
@@ -205,7 +207,6 @@ pub fn Watcher.restore(edit self, take saved: T) fails WrongMemorySize {
   claim if fails { identical(self, old self) }
   claim every id: WatchId { @range_of(id) == (old self).range_of(id) }
   claim @last_id == old @last_id, @stats == old @stats
-  claim if (old self).is_armed() { @is_armed() }
   claim if T.is_proved and succeeds { @target.has_same_data(old saved) }
 
   (expected, found) = (@target.memory_size(), saved.memory_size())
@@ -227,6 +228,29 @@ fn trap_watched_pages<T: Target + Owned>(edit target: T, marks: Coverage) {
   }
 
   for page in 0..marks.page_count() { target.set_page_trap(page, marks.span_count(page) > 0) }
+}
+
+// Stores the low bytes of a value in the machine's memory, which has to have them. This is never a
+// hit.
+pub fn poke(edit watcher: Watcher<Machine>, range: SmallRange, value: u64) {
+  require range.end <= watcher.target.memory.size
+
+  watcher.target.poke(range, value)
+}
+
+pub fn set_register(edit watcher: Watcher<Machine>, register: Register, value: u64) {
+  watcher.target.registers[register] = value
+}
+
+pub fn set_pc(edit watcher: Watcher<Machine>, pc: Size) { watcher.target.pc = pc }
+
+// Lets the author of another emulator change its state between runs. Nothing stops `change` from
+// going around the watcher: if it runs the machine, sets its traps, resizes its memory or replaces
+// it, hits can be lost without warning. The package's own Machine never needs this.
+pub fn Watcher.edit_target_bypassing_watcher(edit self, change: fn(edit T)) {
+  steps = @steps_this_round()
+  change(edit @target)
+  @round_start_step = @target.step_count() - steps
 }
 
 // Runs the program until it writes to a watched byte, ends, or has taken `max_steps` more steps.

@@ -64,7 +64,7 @@ test "each watch that a write overlaps gets a hit, in the order that they were a
 test "a debugger's own write isn't a hit, and storing the same value again is" {
   var watcher = watcher_for([Store { address: 5, value: 9 }])
   id = watcher.watch(5, 1)
-  watcher.target.poke(Range { start: 5, end: 6 }, 9)
+  poke(edit watcher, Range { start: 5, end: 6 }, 9)
   expect watcher.run() == :hits([hit(id, 1, 5, 1, (9, 9))])
 }
 

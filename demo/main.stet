@@ -32,7 +32,7 @@ fn main() {
   var owners = Map<WatchId, Int>()
   for account in 0..accounts {
     balance = account * account_size + name_size
-    watcher.target.poke(Range { start: balance, end: balance + 8 }, 100)
+    watchpoints.poke(edit watcher, Range { start: balance, end: balance + 8 }, 100)
     owners[watcher.watch(balance, 8)] = account
   }
 

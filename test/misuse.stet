@@ -48,6 +48,6 @@ fn main() {
 
   for line in misuses {
     why = refusal(line) else fail Surprise.compiles(line)
-    if not why.contains("readonly") { fail Surprise.refused_for_another_reason(why) }
+    if not why.contains("private-field") { fail Surprise.refused_for_another_reason(why) }
   }
 }

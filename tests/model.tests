@@ -120,17 +120,20 @@ fn random_range(edit rng: random.Rng) -> (Int, Int) {
 }
 
 // Makes one of the changes that a debugger may make between runs, to both versions.
-fn meddle(edit rng: random.Rng, edit machine: Machine, edit model: Model) {
+fn meddle(edit rng: random.Rng, edit watcher: Watcher<Machine>, edit model: Model) {
   value = rng.next()
   match rng.below(4) {
-    0 => (machine.registers[1], model.registers[1]) = (value, value)
+    0 => {
+      watchpoints.set_register(edit watcher, 1, value)
+      model.registers[1] = value
+    }
     1 => {
-      pc = rng.below(model.program.size)
-      (machine.pc, model.pc) = (pc, pc)
+      model.pc = rng.below(model.program.size)
+      watchpoints.set_pc(edit watcher, model.pc)
     }
     else => {
       (start, size) = (random_address(edit rng), 1 + rng.below(8))
-      machine.poke(Range { start, end: start + size }, value)
+      watchpoints.poke(edit watcher, Range { start, end: start + size }, value)
       model.poke(List.filled_by(size, i => start + i), value)
     }
   }
@@ -174,7 +177,7 @@ fn compare_session(edit rng: random.Rng, machine: Machine) -> List<Stop> {
       go_to(edit rng, saves[rng.below(saves.size)], edit watcher, edit model)
     }
 
-    if rng.chance(0.2) { meddle(edit rng, edit watcher.target, edit model) }
+    if rng.chance(0.2) { meddle(edit rng, edit watcher, edit model) }
     if rng.chance(0.6) {
       max_steps = rng.below(60)
       stop = watcher.run(max_steps)
@@ -182,7 +185,8 @@ fn compare_session(edit rng: random.Rng, machine: Machine) -> List<Stop> {
 
       // A program that has ended is usually started again, and is otherwise asked to go on.
       if stop is :halted | :faulted(_) and rng.chance(0.8) {
-        (watcher.target.pc, model.pc) = (0, 0)
+        watchpoints.set_pc(edit watcher, 0)
+        model.pc = 0
       }
 
       stops.push(stop)

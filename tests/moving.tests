@@ -65,7 +65,7 @@ test "the registers follow a program into its next phase" {
   var (watcher, starts) = watcher_for([4, 4, 4], [bursts([(1, 9)]), bursts([(2, 9)])])
   _ = watcher.run(10_000)
   expect pages_with_registers(watcher) == [1]
-  watcher.target.pc = starts[1]
+  watchpoints.set_pc(edit watcher, starts[1])
   _ = watcher.run(10_000)
   expect pages_with_registers(watcher) == [2] and watcher.stats.needless_traps <= 3 * 256
 }
@@ -73,7 +73,7 @@ test "the registers follow a program into its next phase" {
 test "a page that was once very busy doesn't keep its registers from one that's a little busy" {
   var (watcher, starts) = watcher_for([4, 4, 4], [bursts([(1, 9)]), bursts([(2, 1), (3, 18)])])
   _ = watcher.run(10_000)
-  watcher.target.pc = starts[1]
+  watchpoints.set_pc(edit watcher, starts[1])
   _ = watcher.run(200_000)
   expect pages_with_registers(watcher) == [2]
 }

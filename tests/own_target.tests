@@ -85,3 +85,17 @@ test "a machine can be taken back after it has skipped to the largest step count
   watcher.restore(saved)
   expect watcher.run() is :hits([hit]) and hit.watch == id
 }
+
+test "an emulator's author can change its state between runs, even its step count" {
+  var watcher = Watcher.new(Replay { addresses: [0, 0, 0, 64] }, 3)
+  _ = watcher.watch(64, 40)
+  expect watcher.run() is :hits([hit]) and hit.new_value == 1
+
+  watcher.edit_target_bypassing_watcher(replay => {
+    replay.memory[64] = 5
+    replay.done = 0
+  })
+
+  expect watcher.run() is :hits([again]) and (again.old_value, again.new_value) == (5, 6)
+  expect watcher.stats.needless_traps == 6
+}

@@ -1,4 +1,4 @@
-// Tests taking a watcher back, or forward, to a saved machine.
+// Tests taking a watcher back, or forward, to a saved machine, and changing its machine by hand.
 
 import watchpoints { Hit, Stats, Stop, WatchId, Watcher, WrongMemorySize }
 import watchpoints/hardware { Range }
@@ -87,4 +87,15 @@ test "going forward over a watched write isn't a hit" {
   _ = watcher.watch(100, 4)
   watcher.restore(finished)
   expect watcher.run() == :halted and watcher.target.memory[100] == 42
+}
+
+test "memory, a general register and pc can be set between runs" {
+  var watcher = Watcher.new(storing_42())
+  _ = watcher.watch(100, 4)
+  expect watcher.run() == first_watch_sees(0, 42)
+
+  watchpoints.poke(edit watcher, Range { start: 100, end: 104 }, 5)
+  watchpoints.set_register(edit watcher, 1, 9)
+  watchpoints.set_pc(edit watcher, 1)
+  expect watcher.run() == first_watch_sees(5, 9)
 }
