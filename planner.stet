@@ -192,7 +192,7 @@ pub fn Planner.blame(edit self, page: PageNumber) {
 
 // Ends a round in which `steps` instructions ran, and gives the registers to the hottest pages.
 pub fn Planner.end_round(edit self, steps: Int) {
-  require steps > 0
+  proved require steps > 0
 
   spec before = old self
   claim @has_same_needs(before), @wastes_none(), @has_reheated(before, steps)
@@ -296,7 +296,10 @@ fn Planner.hand_over(edit self, winners: [PageNumber]) {
 
 // Works out a holder's or a contender's heat for the next round, and returns it.
 fn Page.reheat(edit self, round: Int, steps: Int) -> Size {
-  require steps > 0
+  require steps > 0, 0 <= @heat_round <= round < Int.max_value()
+
+  // That's however many traps there were in however few steps.
+  claim never panics
   claim result == (old self).next_heat(round, steps)
   claim @need == old @need, @traps == 0, @heat == result, @heat_round == round + 1
 

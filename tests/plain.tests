@@ -57,7 +57,7 @@ fn Model.step(edit self) -> Stop? {
   if hits.is_empty() { none } else { :hits(hits) }
 }
 
-fn Model.store(edit self, addresses: [Int], value: u64) -> List<Hit> {
+pub fn Model.store(edit self, addresses: [Int], value: u64) -> List<Hit> {
   before = addresses.map(at => @memory[at])
   @poke(addresses, value)
 

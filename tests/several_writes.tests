@@ -1,8 +1,10 @@
 // Tests the watcher on an emulator whose instructions make several writes.
 
+import random
 import watchpoints { Hit, Stop, WatchId, Watcher }
 import watchpoints/hardware { Range }
-import ./blocks { Blocks, fill }
+import ./blocks { Blocks, Store, fill }
+import ./plain { Model, Watch }
 
 // The hit of a fill that writes 7 over the 0 in this byte.
 fn filled(watch: WatchId, instruction: Int, start: Int) -> Stop {
@@ -28,4 +30,151 @@ test "instructions of 16 writes each earn their page a register" {
   expect watcher.run() == :halted
   expect watcher.target.spans.has(Range { start: 1000, end: 1002 })
   expect watcher.stats.needless_traps < 1000
+}
+
+// A plain version of Blocks and its watcher, which leaves each store to the other plain version.
+data Plain { program: List<List<Store>>, passes: Int, model: Model, written: Int = 0 }
+
+fn Plain.run(edit self, max_steps: Int) -> Stop {
+  for _ in 0..max_steps {
+    if @model.steps == @passes * @program.size { return :halted }
+    @model.pc = @model.steps % @program.size
+    stores = @program[@model.pc]
+    var hits = List<Hit>()
+    while hits.is_empty() and @written < stores.size {
+      store = stores[@written]
+      hits =
+        @model.store(List.filled_by(store.range.size(), i => store.range.start + i), store.value)
+      @written += 1
+    }
+
+    if @written == stores.size { (@model.steps, @written) = (@model.steps + 1, 0) }
+    if not hits.is_empty() { return :hits(hits) }
+  }
+
+  :out_of_steps
+}
+
+const pages = 8
+
+// Most of these are near the edge of a page, so that writes and watches often meet.
+fn random_range(edit rng: random.Rng) -> Range {
+  start = (1 + rng.below(pages - 1)) * 4096 + rng.below(if rng.chance(0.5) { 24 } else { 999 }) - 12
+  Range { start, end: start + 1 + rng.below(8) }
+}
+
+// An instruction has from no writes to a few rounds of them, either on one page or on many.
+fn random_instruction(edit rng: random.Rng) -> List<Store> {
+  size = rng.below(1 << rng.below(11))
+  if rng.chance(0.5) { return fill(random_range(edit rng).start, size) }
+  List.filled_by(size, _ => Store { range: random_range(edit rng), value: rng.next() })
+}
+
+test "any number of writes and any round size give the plain version's stops" (seed: u32) {
+  var rng = random.new(seed)
+  program = List.filled_by(1 + rng.below(6), _ => random_instruction(edit rng))
+  passes = 1 + rng.below(8)
+  traps_per_round = [1, 2, 5, 30, 256, 0xffff_ffff][rng.below(6)]
+  var watcher = Watcher.new(Blocks.new(program, pages, passes), traps_per_round)
+  var plain = Plain { program, passes, model: Model { program: [], memory: watcher.target.memory } }
+
+  // A machine is often saved partway through an instruction.
+  var saved = (watcher.target, plain)
+  for _ in 0..60 {
+    watches = plain.model.watches
+    match rng.below(10) {
+      0 => saved = (watcher.target, plain)
+      1 => {
+        watcher.restore(saved.0)
+        plain = Plain { ..saved.1, model: Model { ..saved.1.model, watches } }
+      }
+      2 if not watches.is_empty() =>
+        expect watcher.unwatch(plain.model.watches.remove(rng.below(watches.size)).id)
+      3 | 4 => {
+        range = random_range(edit rng)
+        (start, size) = (range.start, range.size())
+        plain.model.watches.push(Watch { id: watcher.watch(start, size), start, size })
+      }
+      else => {
+        max_steps = rng.below(4)
+        expect watcher.run(max_steps) == plain.run(max_steps)
+      }
+    }
+
+    expect watcher.target.step_count() == plain.model.steps
+    expect watcher.target.memory == plain.model.memory
+  }
+}
+
+// An instruction that writes to this many unwatched bytes of a page.
+data Fill { page: Int, writes: Int }
+
+// A loop over some fills. Page n has needs[n] watches, each of one span.
+data Scene { needs: List<Int>, fills: List<Fill> }
+
+fn Scene.passes(self) -> Int { 20_000.ceil_div(@fills.sum(each => each.writes)) }
+
+// Returns the needless traps of that many passes, once the watcher has had as many to settle.
+fn Scene.actual_traps(self) -> Int {
+  program = @fills.map(each => fill(each.page * 4096 + 100, each.writes))
+  var watcher = Watcher.new(Blocks.new(program, @needs.size, 2 * @passes()))
+  for page, need in @needs {
+    for i in 0..need { _ = watcher.watch(page * 4096 + 16 * i, 8) }
+  }
+
+  expect watcher.run(@passes() * program.size) == :out_of_steps
+  while_settling = watcher.stats.needless_traps
+  expect watcher.run() == :halted
+  watcher.stats.needless_traps - while_settling
+}
+
+// Tries every fixed set of pages that fits in the registers.
+fn Scene.fewest_traps(self) -> Int {
+  var fewest = Int.max_value()
+  for set in 0..1 << @needs.size {
+    var registers = 0, traps = 0
+    for page, need in @needs {
+      writes = @fills.sum(each => if each.page == page { each.writes } else { 0 })
+      if ((set >> page) & 1) == 1 { registers += need } else { traps += writes }
+    }
+
+    if registers <= 4 { fewest = min(fewest, traps) }
+  }
+
+  fewest * @passes()
+}
+
+// An instruction has up to 2 to the power of `bits` writes.
+fn random_scene(seed: Int, bits: Int) -> Scene {
+  var rng = random.new(seed)
+  needs = List.filled_by(2 + rng.below(4), _ => 2 + rng.below(3))
+  fills = List.filled_by(2 + rng.below(8), _ => Fill {
+    page: rng.below(needs.size),
+    writes: 1 + rng.below(1 << rng.below(bits + 1)),
+  })
+
+  Scene { needs, fills }
+}
+
+// Expects each of 100 scenes, and their total, to be within these percentages of the best.
+fn expect_near_best(bits: Int, each_within: Int, total_within: Int) {
+  var total_actual = 0, total_fewest = 0
+  for seed in 0..100 {
+    scene = random_scene(seed, bits)
+    (actual, fewest) = (scene.actual_traps(), scene.fewest_traps())
+    expect 100 * actual <= (100 + each_within) * fewest
+    (total_actual, total_fewest) = (total_actual + actual, total_fewest + fewest)
+  }
+
+  expect 100 * total_actual <= (100 + total_within) * total_fewest
+}
+
+test "the registers go to the pages with the most writes, and not the most instructions" {
+  set_time_limit(120s)
+  expect_near_best(bits: 5, each_within: 50, total_within: 10)
+}
+
+test "they still do when an instruction can last for several rounds" {
+  set_time_limit(120s)
+  expect_near_best(bits: 11, each_within: 200, total_within: 15)
 }
