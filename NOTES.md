@@ -12,15 +12,14 @@
   loops take about 5% more needless traps than the best fixed placement, and up to about 50% more.
   Programs with fast and slow phases take fewer in total, but the worst of 4,000 took 3.6 times as
   many.
-- **Should another emulator's instruction be able to make several writes?** Today each write has to
-  count as a step. If a whole round of needless traps passes in one step, `run` panics.
 
 ## Rules that must always hold
 1. A write that overlaps my watch by even one byte is reported exactly once for that watch, also
    after I've gone back to a saved machine.
 2. A write to neighboring bytes never stops my program.
 3. Each hit tells me the instruction that wrote, and the true old and new values.
-4. Reassigning registers never changes my list of hits.
+4. Where the registers are, and how many writes an instruction makes, never change which writes are
+   reported, and never make a run panic.
 5. Watching doesn't change what my program computes.
 6. Removing a watch ends its hits, and leaves my other watches as they were.
 7. The four registers go to the pages that cause the most needless traps.
@@ -33,6 +32,7 @@
 - Going to a saved machine leaves the registers where they are, and doesn't restart the round.
 - A store that's even partly outside memory faults. It writes nothing, and isn't a hit.
 - Only needless traps earn a page registers. Hits don't, since they'd stop the program anyway.
+- Each of an instruction's needless writes counts, so a page is judged by its writes per step.
 - A needless write across two pages counts against both. It counts against neither if the registers
   can't cover both at once, since it would trap wherever they were.
 - Adding or removing a watch only takes a page's registers if it no longer fits beside the other

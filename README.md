@@ -64,7 +64,13 @@ step, call `run(1)`. Between runs, these functions of the module change the pack
 It has up to 4 GiB of memory in pages of 4,096 bytes, and a store writes 1, 2, 4 or 8 bytes at any
 alignment. A watch register covers an aligned span of 1, 2, 4 or 8 bytes. machine.stet lists the
 instructions. To watch an emulator of your own, implement hardware.stet's `Target`, as
-tests/own_target.tests does. If one of its instructions makes several writes, count each as a step.
+tests/own_target.tests does.
+
+One of its instructions may make any number of writes, each of 1 to 8 bytes, as in
+tests/blocks.tests. Trap each separately, and have `step_over` make just the one that trapped. Each
+is reported separately. A run stops just after it, even partway through the instruction, and the
+next goes on from there. `max_steps` counts the emulator's own steps, and its step count must never
+go down during a run.
 
 To change your emulator's state between runs, call
 `watcher.edit_target_bypassing_watcher(emulator => …)`. **That can go around the watcher.** If the
@@ -122,7 +128,8 @@ Where the proofs stop:
   your own Target they hold only if it sets `is_proved` and proves the claims in hardware.stet.
 - They don't hold after `edit_target_bypassing_watcher`.
 - They don't show that a call ends, or that it never panics. Indexes and sums that the compiler can't
-  prove safe are checked at run time.
+  prove safe are checked at run time. But it is proved that no number of traps, in however few
+  steps, makes a page's heat overflow or divide by zero.
 
 These are only tested:
 - **The machine's instructions, and that watching doesn't change what a program computes.** The tests
@@ -131,6 +138,9 @@ These are only tested:
   100,000 watches and 2,000,000 stores, while watches come and go.
 - That `restore` brings back the rest of the saved machine, and leaves none of its traps. A script
   checks that going around the watcher doesn't compile.
+- **Instructions with several writes.** Drawn sessions with up to 1,000 writes to an instruction, and
+  rounds of 1 trap and up, are compared with a plain version. They go back to machines that were
+  saved partway through an instruction.
 - **That the hottest pages are the right ones,** including that each needless trap is blamed and when
   a round ends. On 100 drawn loops, there are at most 25% more needless traps than the best fixed
   placement gives, and 5% in total. On 100 more, where writes may cross pages, it's 50% and 5%. On 200

@@ -6,7 +6,7 @@ pub const address_space = 1 << 32
 pub const page_size = 4096
 pub const register_count = 4
 
-// The most bytes that a watch register covers, or that one instruction writes.
+// The most bytes that a watch register covers, or that one write stores.
 pub const word_size = 8
 
 pub type Address = Int where 0 <= it < address_space
@@ -69,7 +69,7 @@ pub fn Range.intersection(self, other: Range) -> Range {
   Range { start: max(@start, other.start), end: min(@end, other.end) }
 }
 
-// Why a program can't go on. The instruction that faults has no effect.
+// Why a program can't go on. The read or write that faults has no effect.
 pub type Fault = bad_address(u64) | no_instruction(Int)
 
 // A write that's about to happen, and the address of the instruction that makes it.
@@ -79,8 +79,7 @@ pub data Write { instruction: Int, range: SmallRange }
 pub type Event = trapped(Write) | halted | faulted(Fault) | out_of_steps
 
 // All that the watcher needs of a machine. machine.Machine is one, and your emulator can be
-// another. A step makes at most one write, so an instruction that makes several has to count each
-// as a step of its own.
+// another. An instruction may make any number of writes, and each traps separately.
 //
 // The watcher's proofs rest on the claims here. They only bind a Target that sets `is_proved` and
 // gives the spec members, as Machine does. Any other can leave all of those out.
@@ -101,7 +100,7 @@ pub trait Target {
   // This never changes.
   memory_size(self) -> MemorySize
 
-  // How many instructions have completed. It never goes down.
+  // How many instructions have completed. It never goes down during a run.
   step_count(self) -> Int
 
   // Returns the little-endian number in these bytes, which are in memory.
@@ -138,7 +137,8 @@ pub trait Target {
     claim if Self.is_proved and result is :halted | :faulted(_) { @ending() == result }
     claim if Self.is_proved and result is :out_of_steps { @step_count() >= step_limit }
 
-  // Completes the instruction that just trapped, without trapping again.
+  // Makes the write that just trapped, without trapping again. If its instruction has more writes,
+  // they wait for the next `resume`.
   step_over(edit self)
     claim if Self.is_proved and (old self).next_write() is some(write) {
       @has_same_pages(old self) and @has_same_registers(old self) and @has_made(write, old self)

@@ -18,8 +18,14 @@ part proofs/planner
 import ./auction { Auction, Bid, has_bid, total_need, total_worth }
 import ./hardware { MemorySize, PageNumber, register_count }
 
-// The heat of a page on which every instruction traps needlessly.
-const full_heat = 1 << 30
+// The heat of a page that traps needlessly once in every instruction.
+const unit_heat = 1 << 30
+
+// An instruction may make any number of writes, but a bid has to fit in a Size. So pages that trap
+// over 33 million times in each instruction are all equally hot.
+const max_heat = 1 << 55
+
+type Heat = Int where 0 <= it <= max_heat
 
 // The most that a page's credit is multiplied by at a time. With less, a steady page is trapped
 // more often. With more, a burst keeps its registers longer.
@@ -34,7 +40,7 @@ type Page {
 
   // Its heat when round `heat_round` began. A quiet page's heat halves in each round, but that's
   // only worked out when it's read, so that a round doesn't have to visit every page.
-  heat: u32 = 0,
+  heat: Heat = 0,
   heat_round: Int = 0,
 
   // The most traps a round that it's believed to save while it holds registers.
@@ -112,9 +118,9 @@ spec fn Page.next_heat(self, round: Int, steps: Int) -> Int {
 
   heat = @heat_in(round)
   if @traps == 0 {
-    min(heat - heat / 8, @credit * full_heat / max(steps, 1))
+    min(heat - heat / 8, @credit * unit_heat / max(steps, 1))
   } else {
-    (heat + @traps * full_heat / max(steps, 1)) / 2
+    (heat + min(@traps * unit_heat / max(steps, 1), max_heat)) / 2
   }
 }
 
@@ -295,26 +301,26 @@ fn Planner.hand_over(edit self, winners: [PageNumber]) {
 }
 
 // Works out a holder's or a contender's heat for the next round, and returns it.
-fn Page.reheat(edit self, round: Int, steps: Int) -> Size {
+fn Page.reheat(edit self, round: Int, steps: Int) -> Heat {
   require steps > 0, 0 <= @heat_round <= round < Int.max_value()
 
-  // That's however many traps there were in however few steps.
+  // This holds however many traps there were, in however few steps.
   claim never panics
   claim result == (old self).next_heat(round, steps)
   claim @need == old @need, @traps == 0, @heat == result, @heat_round == round + 1
 
   idle_rounds = round - @heat_round
-  before = if idle_rounds < 32 { Int(@heat) >> idle_rounds } else { 0 }
+  before = if idle_rounds < 56 { Int(@heat) >> idle_rounds } else { 0 }
   proof halving_is_a_shift(@heat, idle_rounds)
   heat = if @traps == 0 {
-    min(before - before / 8, Int(@credit) * full_heat / steps)
+    min(before - before / 8, Int(@credit) * unit_heat / steps)
   } else {
-    (before + Int(@traps) * full_heat / steps) / 2
+    (before + min(Int(@traps) * unit_heat / steps, max_heat)) / 2
   }
 
   self = Page {
     need: @need,
-    heat: u32(heat),
+    heat,
     heat_round: round + 1,
     credit: @next_credit(round, steps),
     held_steps: if @traps == 0 { steps } else { 0 },

@@ -97,3 +97,11 @@ test "a page that was quiet for a round after losing them doesn't" {
     planner.play_round([])
   }
 }
+
+test "the most traps that a round can have fit in a page's heat, even in one step" {
+  var page = Page { need: 1 }
+  for round in 0..100 {
+    page.traps = u32.max_value()
+    expect max_heat / 2 <= page.reheat(round, 1) <= max_heat
+  }
+}

@@ -253,7 +253,8 @@ pub fn Watcher.edit_target_bypassing_watcher(edit self, change: fn(edit T)) {
   @round_start_step = @target.step_count() - steps
 }
 
-// Runs the program until it writes to a watched byte, ends, or has taken `max_steps` more steps.
+// Runs the program until it writes to a watched byte, ends, or has taken `max_steps` more steps. A
+// hit may come partway through an instruction, and the next run then goes on from there.
 pub fn Watcher.run(edit self, max_steps: Int = Int.max_value()) -> Stop {
   spec before = old self
   claim every id: WatchId { @range_of(id) == before.range_of(id) }, @last_id == before.last_id
@@ -468,7 +469,8 @@ fn Watcher.end_round(edit self) {
   claim @has_same_watches(old self)
   claim if (old self).is_armed() { @is_armed() and @target.has_same_data(old @target) }
 
-  @planner.end_round(@steps_this_round())
+  // A whole round may pass within one instruction, which then counts as its one step.
+  @planner.end_round(max(@steps_this_round(), 1))
   (@traps_this_round, @round_start_step) = (0, @target.step_count())
 
   // A page only loses its registers if another page wins them.

@@ -16,15 +16,15 @@ spec fn are_distinct(pages: [PageNumber]) -> Bool {
   }
 }
 
-spec fn halved(heat: u32, times: Int) -> Int {
+spec fn halved(heat: Heat, times: Int) -> Int {
   claim 0 <= result <= heat
 
   if times <= 0 { heat } else { halved(heat, times - 1) / 2 }
 }
 
-proof fn halving_is_a_shift(heat: u32, times: Int) {
+proof fn halving_is_a_shift(heat: Heat, times: Int) {
   require times >= 0
-  claim halved(heat, times) == if times < 32 { Int(heat) >> times } else { 0 }
+  claim halved(heat, times) == if times < 56 { Int(heat) >> times } else { 0 }
 
   if times > 0 { halving_is_a_shift(heat, times - 1) }
 }

@@ -9,7 +9,10 @@ pub data Store { range: SmallRange, value: u64 }
 
 // Returns writes of 7 to each of these bytes, one at a time and in order.
 pub fn fill(start: Int, size: Int) -> List<Store> {
-  List.filled_by(size, i => Store { range: Range { start: start + i, end: start + i + 1 }, value: 7 })
+  List.filled_by(size, i => Store {
+    range: Range { start: start + i, end: start + i + 1 },
+    value: 7,
+  })
 }
 
 // It goes through its program `passes` times, and then halts.
