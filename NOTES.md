@@ -1,17 +1,7 @@
 # Notes
 
 ## Open questions
-- **Is a write that stores the same value a hit?** SPEC.md speaks of stopping when bytes "change",
-  but its rule is that every overlapping write is reported. The rule wins, so such a hit has equal
-  old and new values, and a debugger can skip it.
-- **Which bytes are a hit's old and new value?** A watch can be of any size, so they're the bytes
-  that the write and the watch share, and not the whole watched range.
-- **How close to the best placement does rule 7 have to be?** A page that holds registers causes no
-  traps to count, so the watcher goes by each page's recent rate, and traps it now and then to
-  measure it again. A write across two pages counts against both, which can overrate the pair. Steady
-  loops take about 5% more needless traps than the best fixed placement, and up to about 50% more.
-  Programs with fast and slow phases take fewer in total, but the worst of 4,000 took 3.6 times as
-  many.
+None.
 
 ## Rules that must always hold
 1. A write that overlaps my watch by even one byte is reported exactly once for that watch, also
@@ -22,9 +12,12 @@
    reported, and never make a run panic.
 5. Watching doesn't change what my program computes.
 6. Removing a watch ends its hits, and leaves my other watches as they were.
-7. The four registers go to the pages that cause the most needless traps.
+7. The four registers go to the pages that cause the most needless traps. This is approximate, and
+   README.md gives the measured limits.
 
 ## Other rules
+- A write that stores the same value is a hit, whose old and new values are equal.
+- A hit's values are the bytes that the write and the watch share, and not the whole watched range.
 - A run stops just after the write, and returns all of that write's hits together, in the order that
   their watches were added.
 - Two watches on the same bytes are separate, and each gets its own hit. An id is never reused.

@@ -49,7 +49,7 @@ with `stet build demo/main.stet -o tmp/demo`, and run `tmp/demo`.
 | `stats` | Counts the traps, the needless traps and the registers' moves. |
 
 A hit's `range` is the bytes that the write and the watch share, and its values are the
-little-endian numbers in those bytes.
+little-endian numbers in those bytes. A write of the same value is a hit too.
 
 Running `target`, stepping it, setting its traps or assigning to it doesn't compile. To take one
 step, call `run(1)`. Between runs, these functions of the module change the package's Machine:
@@ -87,6 +87,20 @@ replaces it, hits can be lost without warning. The package's Machine never needs
   its score fades, and now and then it's trapped for a round to measure it again. That happens soon
   at first, in case it won with a short burst, and less often each time that it's still busy.
 
+So the choice of pages is approximate. That never affects the hits. These are the needless traps of
+4,000 drawn programs of each kind, as a multiple of what the best fixed placement of the registers
+gives. They're measurements, and another program could do worse.
+
+| Programs | In total | 99 in 100 are within | The worst seen |
+|-|-:|-:|-:|
+| Steady loops | 1.05 | 1.25 | 1.6 |
+| Steady loops whose writes may cross pages, and so count against both | 1.04 | 1.3 | 1.5 |
+| Fast and slow loops in turn | 0.8 | 1.65 | 3.6 |
+| Steady loops with up to 32 writes to an instruction | 1.08 | 1.4 | 2.1 |
+| Steady loops with up to 2,048 writes to an instruction | 1.1 | 2.4 | 3.6 |
+
+Where a fixed placement would have had none at all, the most seen was 512, which is two rounds.
+
 ## Speed
 These are from bench/, on one core. Each time is for a store and five other emulated instructions,
 in 64 MiB of memory.
@@ -100,6 +114,7 @@ in 64 MiB of memory.
 
 Adding or removing a small watch takes about 1 µs among 10,000 and 3 µs among a million. Watching
 all 4 GiB at once takes under a second. The bitmap takes up to an eighth of the machine's memory.
+`restore` visits every page, and takes about 15 ms for 64 MiB, including the copy of the machine.
 
 ## What's proved, and what's tested
 These are proved for every call that returns, after any series of `watch`, `unwatch`, `run`,
@@ -145,7 +160,8 @@ These are only tested:
   a round ends. On 100 drawn loops, there are at most 25% more needless traps than the best fixed
   placement gives, and 5% in total. On 100 more, where writes may cross pages, it's 50% and 5%. On 200
   programs that alternate fast and slow loops, it's at most three times as many plus two rounds, and
-  no more in total. Those are measurements, and not limits for every program.
+  no more in total. On 100 loops with up to 32 writes to an instruction, it's 50% and 10%, and on 100
+  with up to 2,048, it's three times and 15%. Those aren't limits for every program.
 - That a run takes no more steps than it's given, and none after a hit. That the spans are the fewest
   possible, that no page is trapped or register set without need, and that a page keeps its registers
   when its watches change but still fit. That the tree stays balanced, and the `stats`.
