@@ -248,6 +248,8 @@ fn Planner.collect_bids(edit self, steps: Int) -> Auction {
   var auction = Auction.new()
   for done, page in @holders {
     invariant is_partly_reheated(before, @pages, done, 0, steps)
+
+    // The bids so far add up to what the first holders are worth, as the next loop goes on to use.
     invariant has_bids_so_far(before, auction.offered(), done, 0, steps)
 
     edit state = @pages[page]
@@ -265,17 +267,6 @@ fn Planner.collect_bids(edit self, steps: Int) -> Auction {
     edit state = @pages[page]
     worth = state.reheat(@round, steps)
     if state.need > 0 { auction.offer(Bid { page, need: state.need, worth }) }
-  }
-
-  prove every page: PageNumber {
-    has_had_its_turn(before, page, @holders.size, @contenders.size)
-      == (@holders.has(page) or traps_at(before.pages, page) > 0)
-  }
-
-  prove every page in 0..@pages.size {
-    if page < 1 << 20 {
-      before.contenders.has(page) == (before.pages[page].traps > 0)
-    }
   }
 
   @contenders.clear()

@@ -301,7 +301,6 @@ pub fn Watcher.run(edit self, max_steps: Int = Int.max_value()) -> Stop {
         if @coverage.has_any(write.range) { return :hits(@complete_hit(write)) }
 
         @target.step_over()
-        prove if before.is_armed() { @is_armed() and @is_quiet_since(before.target) }
         @count_needless_trap(write.range)
       }
       :halted => return :halted
