@@ -227,7 +227,18 @@ fn trap_watched_pages<T: Target + Owned>(edit target: T, marks: Coverage) {
     }
   }
 
-  for page in 0..marks.page_count() { target.set_page_trap(page, marks.span_count(page) > 0) }
+  for page in 0..marks.page_count() {
+    // The pages so far are trapped if they need to be.
+    invariant if T.is_proved {
+      target.has_same_data(old target) and every address: Int {
+        if marks.is_watched(address) and address / page_size < page {
+          target.traps_page(address / page_size)
+        }
+      }
+    }
+
+    target.set_page_trap(page, marks.span_count(page) > 0)
+  }
 }
 
 // Stores the low bytes of a value in the machine's memory, which has to have them. This is never a
