@@ -21,7 +21,19 @@ pub type WatchId = distinct Int
 
 // One write to one watch. The range is the bytes that the two share, and the values are the
 // little-endian numbers in those bytes. They're equal if the write stored what was already there.
-pub data Hit { watch: WatchId, instruction: Int, range: SmallRange, old_value: u64, new_value: u64 }
+pub data Hit {
+  watch: WatchId,
+  instruction: Int,
+  range: SmallRange,
+  old_value: u64,
+  new_value: u64,
+
+  // This is none if the watch has over 8 bytes.
+  whole: WholeValue? = none,
+}
+
+// The little-endian number in all of a watch's bytes, just before a write and just after it.
+pub data WholeValue { old_value: u64, new_value: u64 }
 
 // Why the program stopped. After `hits`, the write is complete. They all come from that one write,
 // and are in the order that their watches were added.
@@ -375,21 +387,13 @@ fn Watcher.complete_hit(edit self, write: Write) -> List<Hit> {
       every hit in hits { @is_true_hit(hit, write, old @target) }
     }
 
-    range = write.range.intersection(entry.range)
-    hit = Hit {
-      watch: WatchId(entry.id),
-      instruction: write.instruction,
-      range,
-      old_value: bytes_of(before, range.start - write.range.start, range.size()),
-      new_value: bytes_of(after, range.start - write.range.start, range.size()),
+    hit = @hit_on(entry, write, before, after)
+    prove if is_sound { (old @target).holds(hit.range, hit.old_value) } by {
+      holds_part(old @target, write.range, before, hit.range, hit.old_value)
     }
 
-    prove if is_sound { (old @target).holds(range, hit.old_value) } by {
-      holds_part(old @target, write.range, before, range, hit.old_value)
-    }
-
-    prove if is_sound { @target.holds(range, hit.new_value) } by {
-      holds_part(@target, write.range, after, range, hit.new_value)
+    prove if is_sound { @target.holds(hit.range, hit.new_value) } by {
+      holds_part(@target, write.range, after, hit.range, hit.new_value)
     }
 
     hits.push(hit)
@@ -410,6 +414,30 @@ fn Watcher.complete_hit(edit self, write: Write) -> List<Hit> {
   }
 
   hits
+}
+
+// Describes what a write has just done to one watch. The write's bytes held `before`, and now hold
+// `after`.
+fn Watcher.hit_on(self, entry: Entry, write: Write, before: u64, after: u64) -> Hit {
+  range = write.range.intersection(entry.range)
+  old_value = bytes_of(before, range.start - write.range.start, range.size())
+  new_value = bytes_of(after, range.start - write.range.start, range.size())
+  whole = SmallRange.of(entry.range).map(all => {
+    now = @target.peek(all)
+    WholeValue {
+      old_value: with_bytes(now, range.start - all.start, range.size(), old_value),
+      new_value: now,
+    }
+  })
+
+  Hit {
+    watch: WatchId(entry.id),
+    instruction: write.instruction,
+    range,
+    old_value,
+    new_value,
+    whole,
+  }
 }
 
 // Sets `found` to the watches that overlap a range, oldest first.
@@ -440,6 +468,14 @@ fn bytes_of(value: u64, offset: Int, size: Int) -> u64 {
   }
 
   (value >> (8 * offset)) & (u64.max_value() >> (64 - 8 * size))
+}
+
+// Returns a little-endian number with `size` of its bytes replaced, starting at byte `offset`.
+fn with_bytes(value: u64, offset: Int, size: Int, part: u64) -> u64 {
+  require 0 <= offset < 8, 1 <= size <= 8 - offset
+
+  mask = (u64.max_value() >> (64 - 8 * size)) <<% (8 * offset)
+  (value & ~mask) | ((part <<% (8 * offset)) & mask)
 }
 
 fn Watcher.count_needless_trap(edit self, range: SmallRange) {

@@ -19,14 +19,18 @@ fn hit(watch: WatchId, instruction: Int, start: Int, size: Int, values: (u64, u6
   Hit { watch, instruction, range, old_value: values.0, new_value: values.1 }
 }
 
+fn Hit.with_whole(self, old_value: u64, new_value: u64) -> Hit {
+  Hit { ..self, whole: WholeValue { old_value, new_value } }
+}
+
 test "a hit has the instruction, the old value and the new value" {
   var watcher = watcher_for([
     Store { address: 64, value: 7, width: :four },
     Store { address: 64, value: 900, width: :four },
   ])
   id = watcher.watch(64, 4)
-  expect watcher.run() == :hits([hit(id, 1, 64, 4, (0, 7))])
-  expect watcher.run() == :hits([hit(id, 3, 64, 4, (7, 900))])
+  expect watcher.run() == :hits([hit(id, 1, 64, 4, (0, 7)).with_whole(0, 7)])
+  expect watcher.run() == :hits([hit(id, 3, 64, 4, (7, 900)).with_whole(7, 900)])
   expect watcher.run() == :halted
 }
 
@@ -47,17 +51,28 @@ test "one shared byte at either end is a hit, and the bytes next door aren't" {
 test "a write across two pages and several spans is one hit" {
   var watcher = watcher_for([Store { address: 4092, value: 0x8877_6655_4433_2211, width: :eight }])
   id = watcher.watch(4093, 6)
-  expect watcher.run() == :hits([hit(id, 1, 4093, 6, (0, 0x7766_5544_3322))])
+  expect watcher.run()
+    == :hits([hit(id, 1, 4093, 6, (0, 0x7766_5544_3322)).with_whole(0, 0x7766_5544_3322)])
   expect watcher.run() == :halted
+}
+
+test "a hit has the whole value of a watch of 8 bytes, but not of one of 9" {
+  var watcher = watcher_for([Store { address: 4099, value: 0xaaff, width: :two }])
+  poke(edit watcher, Range { start: 4092, end: 4100 }, 0x8877_6655_4433_2211)
+  (small, large) = (watcher.watch(4092, 8), watcher.watch(4091, 9))
+  expect watcher.run() == :hits([
+    hit(small, 1, 4099, 1, (0x88, 0xff)).with_whole(0x8877_6655_4433_2211, 0xff77_6655_4433_2211),
+    hit(large, 1, 4099, 1, (0x88, 0xff)),
+  ])
 }
 
 test "each watch that a write overlaps gets a hit, in the order that they were added" {
   var watcher = watcher_for([Store { address: 8, value: 0x4433_2211, width: :four }])
   (high, wide, twin) = (watcher.watch(11, 1), watcher.watch(0, 10), watcher.watch(11, 1))
   expect watcher.run() == :hits([
-    hit(high, 1, 11, 1, (0, 0x44)),
+    hit(high, 1, 11, 1, (0, 0x44)).with_whole(0, 0x44),
     hit(wide, 1, 8, 2, (0, 0x2211)),
-    hit(twin, 1, 11, 1, (0, 0x44)),
+    hit(twin, 1, 11, 1, (0, 0x44)).with_whole(0, 0x44),
   ])
 }
 
@@ -65,7 +80,7 @@ test "a debugger's own write isn't a hit, and storing the same value again is" {
   var watcher = watcher_for([Store { address: 5, value: 9 }])
   id = watcher.watch(5, 1)
   poke(edit watcher, Range { start: 5, end: 6 }, 9)
-  expect watcher.run() == :hits([hit(id, 1, 5, 1, (9, 9))])
+  expect watcher.run() == :hits([hit(id, 1, 5, 1, (9, 9)).with_whole(9, 9)])
 }
 
 test "removing a watch keeps the bytes that another one shares with it" {
@@ -74,7 +89,7 @@ test "removing a watch keeps the bytes that another one shares with it" {
   expect watcher.unwatch(removed)
   expect not watcher.unwatch(removed) and watcher.range_of(removed) is none
   expect watcher.range_of(kept) == Range { start: 6, end: 14 }
-  expect watcher.run() == :hits([hit(kept, 3, 6, 1, (0, 1))])
+  expect watcher.run() == :hits([hit(kept, 3, 6, 1, (0, 1)).with_whole(0, 1)])
   expect watcher.watch(0, 8) != removed
 }
 
@@ -143,9 +158,9 @@ test "a copy of a watcher is a snapshot that can be run again" {
   var watcher = watcher_for([Store { address: 2000 }, Store { address: 5, value: 9 }])
   id = watcher.watch(5, 1)
   snapshot = watcher
-  expect watcher.run() == :hits([hit(id, 3, 5, 1, (0, 9))])
+  expect watcher.run() == :hits([hit(id, 3, 5, 1, (0, 9)).with_whole(0, 9)])
   watcher.unwatch(id)
 
   watcher = copy snapshot
-  expect watcher.run() == :hits([hit(id, 3, 5, 1, (0, 9))])
+  expect watcher.run() == :hits([hit(id, 3, 5, 1, (0, 9)).with_whole(0, 9)])
 }

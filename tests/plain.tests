@@ -1,7 +1,7 @@
 // A plain version of the machine and the watcher together, which shares no code with them. It has
 // no traps. It takes one step at a time, and checks every byte of each store against every watch.
 
-import watchpoints { Hit, Stop, WatchId }
+import watchpoints { Hit, Stop, WatchId, WholeValue }
 import watchpoints/hardware { Range }
 import watchpoints/machine { Instruction, Operand, Width }
 
@@ -59,10 +59,11 @@ fn Model.step(edit self) -> Stop? {
 
 pub fn Model.store(edit self, addresses: [Int], value: u64) -> List<Hit> {
   before = addresses.map(at => @memory[at])
+  wholes_before = @watches.map(watch => @whole_value(watch))
   @poke(addresses, value)
 
   var hits = List<Hit>()
-  for watch in @watches {
+  for i, watch in @watches {
     shared = addresses.filter(at => watch.start <= at < watch.start + watch.size)
     if shared.is_empty() { continue }
     hits.push(Hit {
@@ -71,10 +72,18 @@ pub fn Model.store(edit self, addresses: [Int], value: u64) -> List<Hit> {
       range: Range { start: shared[0], end: shared[0] + shared.size },
       old_value: number(shared.map(at => before[at - addresses[0]])),
       new_value: number(shared.map(at => @memory[at])),
+      whole: @whole_value(watch).map(now => WholeValue {
+        old_value: wholes_before[i] else panic("a watch's size never changes"),
+        new_value: now,
+      }),
     })
   }
 
   hits
+}
+
+fn Model.whole_value(self, watch: Watch) -> u64? {
+  if watch.size > 8 { none } else { number(@memory[watch.start..watch.start + watch.size]) }
 }
 
 fn Model.first_address(self, operand: Operand) -> u64 {

@@ -1,6 +1,6 @@
 // Tests taking a watcher back, or forward, to a saved machine, and changing its machine by hand.
 
-import watchpoints { Hit, Stats, Stop, WatchId, Watcher, WrongMemorySize }
+import watchpoints { Hit, Stats, Stop, WatchId, Watcher, WholeValue, WrongMemorySize }
 import watchpoints/hardware { Range }
 import watchpoints/machine { Machine, Operand }
 
@@ -15,7 +15,8 @@ fn storing_42(memory_size: Int = 8192) -> Machine {
 // That store's hit on the first watch.
 fn first_watch_sees(old_value: u64, new_value: u64) -> Stop {
   range = Range { start: 100, end: 104 }
-  :hits([Hit { watch: WatchId(1), instruction: 1, range, old_value, new_value }])
+  whole = WholeValue { old_value, new_value }
+  :hits([Hit { watch: WatchId(1), instruction: 1, range, old_value, new_value, whole }])
 }
 
 test "a watch that was added after a machine was saved is hit on that machine" {
