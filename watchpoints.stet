@@ -35,6 +35,17 @@ pub data Hit {
 // The little-endian number in all of a watch's bytes, just before a write and just after it.
 pub data WholeValue { old_value: u64, new_value: u64 }
 
+// A watch's bytes and settings, and how many writes it has counted.
+pub data WatchState {
+  range: Range,
+
+  // How many more writes will be counted without being reported.
+  skips: Count = 0,
+  count: Count = 0,
+}
+
+pub type Count = Int where it >= 0
+
 // Why the program stopped. After `hits`, the write is complete. They all come from that one write,
 // and are in the order that their watches were added.
 pub type Stop = hits(List<Hit>) | halted | faulted(Fault) | out_of_steps
@@ -46,6 +57,18 @@ BadRange is Shown {
     match self {
       :empty => "a watch needs at least one byte"
       :outside_memory => "a watch has to be wholly inside the machine's memory"
+    }
+  }
+}
+
+// Why a watch's settings couldn't be read or changed.
+pub type Refusal = no_such_watch | negative_skips
+
+Refusal is Shown {
+  fn text(self) -> Text {
+    match self {
+      :no_such_watch => "no watch has that id, or it has been removed"
+      :negative_skips => "the number of skips can't be negative"
     }
   }
 }
@@ -70,7 +93,7 @@ pub type Watcher<T: Target + Owned> {
   // only be changed through this module.
   pub readonly target: T,
   pub readonly stats: Stats = Stats {},
-  ranges: Map<WatchId, Range> = Map(),
+  states: Map<WatchId, WatchState> = Map(),
   last_id: Int = 0,
   tree: RangeTree,
   coverage: Coverage,
@@ -87,14 +110,14 @@ pub type Watcher<T: Target + Owned> {
   // This moves with the step count if that jumps between runs, so that the round keeps its length.
   round_start_step: Int,
 
-  // The watches of the latest hit. It's kept so that each hit doesn't allocate another list.
+  // The watches of the latest watched write. It's kept so that each doesn't allocate another list.
   found: List<Entry> = [],
 }
   // The tree has just the watches, and none has an id that's yet to be given out.
   claim every entry: Entry {
-    @tree.has(entry) == (@ranges.get(WatchId(entry.id)) == entry.range)
+    @tree.has(entry) == (@states.get(WatchId(entry.id))?.range == entry.range)
   }
-  claim every id: WatchId { Int(id) <= @last_id or not @ranges.has(id) }
+  claim every id: WatchId { Int(id) <= @last_id or not @states.has(id) }
 
   // The planner knows how many registers each page would take.
   claim every page: PageNumber { knows_need(@planner, @coverage, page) }
@@ -185,7 +208,7 @@ pub fn Watcher.watch(edit self, start: Int, size: Int) -> WatchId fails BadRange
   @last_id += 1
   @cover_gaps(range, is_watched: true)
   @tree.insert(Entry { id: @last_id, range })
-  @ranges[WatchId(@last_id)] = range
+  @states[WatchId(@last_id)] = WatchState { range }
   prove every address: Int {
     @tree.covers(address) == (range.has(address) or (old @tree).covers(address))
   }
@@ -203,14 +226,24 @@ pub fn Watcher.unwatch(edit self, id: WatchId) -> ignorable Bool {
 
   claim if (old self).is_armed() { @is_armed() and @target.has_same_data(old @target) }
 
-  range = @ranges.swap_remove(id) else return false
+  range = @states.swap_remove(id)?.range else return false
   @tree.remove(Entry { id: Int(id), range })
   @cover_gaps(range, is_watched: false)
   true
 }
 
 // Returns a watch's bytes, or none if there's no such watch.
-pub fn Watcher.range_of(self, id: WatchId) -> Range? { try @ranges.get(id) }
+pub fn Watcher.range_of(self, id: WatchId) -> Range? { @states.get(id)?.range }
+
+pub fn Watcher.state_of(self, id: WatchId) -> WatchState fails Refusal {
+  @states.get(id) else fail :no_such_watch
+}
+
+// Has a watch count its next `skips` writes without reporting them. This replaces any skips left.
+pub fn Watcher.set_skips(edit self, id: WatchId, skips: Int) fails Refusal {
+  edit state = @states.get(id) else fail :no_such_watch
+  state.skips = Count.of(skips) else fail :negative_skips
+}
 
 // Goes back, or forward, to a saved machine, whatever watch registers and page traps that has. The
 // watches and the stats stay as they are.
@@ -276,7 +309,7 @@ pub fn Watcher.edit_target_bypassing_watcher(edit self, change: fn(edit T)) {
   @round_start_step = @target.step_count() - steps
 }
 
-// Runs the program until it writes to a watched byte, ends, or has taken `max_steps` more steps. A
+// Runs the program until a watch reports a write, or it ends or has taken `max_steps` more steps. A
 // hit may come partway through an instruction, and the next run then goes on from there.
 pub fn Watcher.run(edit self, max_steps: Int = Int.max_value()) -> Stop {
   spec before = old self
@@ -321,10 +354,13 @@ pub fn Watcher.run(edit self, max_steps: Int = Int.max_value()) -> Stop {
       :trapped(write) => {
         @stats.traps += 1
         prove if before.is_armed() { @is_armed() and @is_quiet_since(before.target) }
-        if @coverage.has_any(write.range) { return :hits(@complete_hit(write)) }
-
-        @target.step_over()
-        @count_needless_trap(write.range)
+        if @coverage.has_any(write.range) {
+          hits = @judge_write(write)
+          if not hits.is_empty() { return :hits(hits) }
+        } else {
+          @target.step_over()
+          @count_needless_trap(write.range)
+        }
       }
       :halted => return :halted
       :faulted(fault) => return :faulted(fault)
@@ -365,8 +401,8 @@ pub spec fn Watcher.is_true_hit(self, hit: Hit, write: Write, before: T) -> Bool
     and @target.holds(hit.range, hit.new_value)
 }
 
-// Lets a write to watched bytes happen, and returns a hit for each watch that it overlaps.
-fn Watcher.complete_hit(edit self, write: Write) -> List<Hit> {
+// Lets a write to watched bytes happen, and returns a hit for each watch that reports it.
+fn Watcher.judge_write(edit self, write: Write) -> List<Hit> {
   spec is_sound = (old self).is_armed() and (old @target).next_write() == write
   claim @has_same_watches(old self)
   claim if is_sound { @is_armed() and @target.has_made(write, old @target) }
@@ -396,7 +432,7 @@ fn Watcher.complete_hit(edit self, write: Write) -> List<Hit> {
       holds_part(@target, write.range, after, hit.range, hit.new_value)
     }
 
-    hits.push(hit)
+    if @states[hit.watch].count_write() { hits.push(hit) }
   }
 
   prove every id: WatchId {
@@ -414,6 +450,14 @@ fn Watcher.complete_hit(edit self, write: Write) -> List<Hit> {
   }
 
   hits
+}
+
+// Counts a write to this watch, and returns whether it's reported.
+fn WatchState.count_write(edit self) -> Bool {
+  @count += 1
+  if @skips == 0 { return true }
+  @skips -= 1
+  false
 }
 
 // Describes what a write has just done to one watch. The write's bytes held `before`, and now hold

@@ -33,7 +33,7 @@ spec fn Watcher.is_seen_to(self, page: Int) -> Bool {
 }
 
 spec fn Watcher.has_same_watches(self, other: Watcher<T>) -> Bool {
-  identical(@ranges, other.ranges) and identical(@tree, other.tree) and @last_id == other.last_id
+  identical(@states, other.states) and identical(@tree, other.tree) and @last_id == other.last_id
 }
 
 spec fn Watcher.has_set_gaps(

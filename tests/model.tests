@@ -4,6 +4,7 @@ import random
 import watchpoints { Stop, Watcher }
 import watchpoints/hardware { Range, Span }
 import watchpoints/machine { Instruction, Machine, Operand, Width }
+import ./drawn_settings { change_a_setting, expect_same_states }
 import ./plain { Model, Watch }
 
 // Expects the machine to trap every watched byte, and no more pages than it has to.
@@ -163,7 +164,11 @@ fn go_to(edit rng: random.Rng, saved: Saved, edit watcher: Watcher<Machine>, edi
 }
 
 // Takes both versions through a drawn debugging session, and returns the stops that they agreed on.
-fn compare_session(edit rng: random.Rng, machine: Machine) -> List<Stop> {
+fn compare_session(
+  edit rng: random.Rng,
+  machine: Machine,
+  has_settings: Bool = false,
+) -> List<Stop> {
   // With short rounds the registers are always on the move, and with the longest they never are.
   traps_per_round = [1, 2, 5, 30, 0xffff_ffff][rng.below(5)]
   var watcher = Watcher.new(with_old_traps(edit rng, machine), traps_per_round)
@@ -178,6 +183,7 @@ fn compare_session(edit rng: random.Rng, machine: Machine) -> List<Stop> {
     }
 
     if rng.chance(0.2) { meddle(edit rng, edit watcher, edit model) }
+    if has_settings and rng.chance(0.5) { change_a_setting(edit rng, edit watcher, edit model) }
     if rng.chance(0.6) {
       max_steps = rng.below(60)
       stop = watcher.run(max_steps)
@@ -199,6 +205,7 @@ fn compare_session(edit rng: random.Rng, machine: Machine) -> List<Stop> {
 
     expect watcher.target.step_count() == model.steps and watcher.target.pc == model.pc
     expect watcher.target.registers == model.registers
+    expect_same_states(watcher, model)
     expect_tight_traps(watcher.target, model.watches)
   }
 
@@ -231,6 +238,12 @@ test "those programs stop in every way, and often for hits" {
   expect stops.has(:halted) and stops.has(:out_of_steps)
   expect stops.any(stop => stop is :faulted(:bad_address(_)))
   expect stops.any(stop => stop is :faulted(:no_instruction(_)))
+}
+
+test "the two versions agree on hits and counts as settings change" (seed: u32) {
+  var rng = random.new(seed)
+  machine = if rng.chance(0.5) { random_machine(edit rng) } else { computing_machine(edit rng) }
+  _ = compare_session(edit rng, machine, has_settings: true)
 }
 
 test "reassigning registers never changes the list of hits" {

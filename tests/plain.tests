@@ -5,7 +5,7 @@ import watchpoints { Hit, Stop, WatchId, WholeValue }
 import watchpoints/hardware { Range }
 import watchpoints/machine { Instruction, Operand, Width }
 
-pub data Watch { id: WatchId, start: Int, size: Int }
+pub data Watch { id: WatchId, start: Int, size: Int, skips: Int = 0, count: Int = 0 }
 
 pub data Model {
   program: List<Instruction>,
@@ -63,9 +63,15 @@ pub fn Model.store(edit self, addresses: [Int], value: u64) -> List<Hit> {
   @poke(addresses, value)
 
   var hits = List<Hit>()
-  for i, watch in @watches {
+  for i, watch in copy @watches {
     shared = addresses.filter(at => watch.start <= at < watch.start + watch.size)
     if shared.is_empty() { continue }
+    @watches[i].count += 1
+    if watch.skips > 0 {
+      @watches[i].skips -= 1
+      continue
+    }
+
     hits.push(Hit {
       watch: watch.id,
       instruction: @pc,

@@ -4,6 +4,7 @@ import random
 import watchpoints { Hit, Stop, WatchId, Watcher, WholeValue }
 import watchpoints/hardware { Range }
 import ./blocks { Blocks, Store, fill }
+import ./drawn_settings { change_a_setting, expect_same_states }
 import ./plain { Model, Watch }
 
 // The hit of a fill that writes 7 over the 0 in this byte.
@@ -71,7 +72,7 @@ fn random_instruction(edit rng: random.Rng) -> List<Store> {
   List.filled_by(size, _ => Store { range: random_range(edit rng), value: rng.next() })
 }
 
-test "any number of writes and any round size give the plain version's stops" (seed: u32) {
+fn compare_session(seed: u32, has_settings: Bool) {
   var rng = random.new(seed)
   program = List.filled_by(1 + rng.below(6), _ => random_instruction(edit rng))
   passes = 1 + rng.below(8)
@@ -82,6 +83,10 @@ test "any number of writes and any round size give the plain version's stops" (s
   // A machine is often saved partway through an instruction.
   var saved = (watcher.target, plain)
   for _ in 0..60 {
+    if has_settings and rng.chance(0.5) {
+      change_a_setting(edit rng, edit watcher, edit plain.model)
+    }
+
     watches = plain.model.watches
     match rng.below(10) {
       0 => saved = (watcher.target, plain)
@@ -104,7 +109,16 @@ test "any number of writes and any round size give the plain version's stops" (s
 
     expect watcher.target.step_count() == plain.model.steps
     expect watcher.target.memory == plain.model.memory
+    expect_same_states(watcher, plain.model)
   }
+}
+
+test "any number of writes and any round size give the plain version's stops" (seed: u32) {
+  compare_session(seed, has_settings: false)
+}
+
+test "they give its stops and counts as the watches' settings change" (seed: u32) {
+  compare_session(seed, has_settings: true)
 }
 
 // An instruction that writes to this many unwatched bytes of a page.
