@@ -8,6 +8,7 @@ pub module
 
 part proofs/watchpoints
 
+import ./condition { Condition, WholeSize }
 import ./coverage { Coverage }
 import ./hardware {
   Fault, MemorySize, PageNumber, Range, SmallRange, Span, Target, Write, page_size,
@@ -38,6 +39,7 @@ pub data WholeValue { old_value: u64, new_value: u64 }
 // A watch's bytes and settings, and how many writes it has counted.
 pub data WatchState {
   range: Range,
+  condition: Condition = Condition {},
 
   // How many more writes will be counted without being reported.
   skips: Count = 0,
@@ -62,12 +64,14 @@ BadRange is Shown {
 }
 
 // Why a watch's settings couldn't be read or changed.
-pub type Refusal = no_such_watch | negative_skips
+pub type Refusal = no_such_watch | too_large_to_compare | number_does_not_fit | negative_skips
 
 Refusal is Shown {
   fn text(self) -> Text {
     match self {
       :no_such_watch => "no watch has that id, or it has been removed"
+      :too_large_to_compare => "a comparison needs a watch of at most 8 bytes"
+      :number_does_not_fit => "the watch's bytes can't hold that number"
       :negative_skips => "the number of skips can't be negative"
     }
   }
@@ -237,6 +241,17 @@ pub fn Watcher.range_of(self, id: WatchId) -> Range? { @states.get(id)?.range }
 
 pub fn Watcher.state_of(self, id: WatchId) -> WatchState fails Refusal {
   @states.get(id) else fail :no_such_watch
+}
+
+// Replaces a watch's condition, and leaves its count and skips alone. `Condition {}` clears it.
+pub fn Watcher.set_condition(edit self, id: WatchId, condition: Condition) fails Refusal {
+  edit state = @states.get(id) else fail :no_such_watch
+  if condition.comparison is some(comparison) {
+    size = WholeSize.of(state.range.size()) else fail :too_large_to_compare
+    if not comparison.number.fits(size) { fail :number_does_not_fit }
+  }
+
+  state.condition = condition
 }
 
 // Has a watch count its next `skips` writes without reporting them. This replaces any skips left.
@@ -432,7 +447,8 @@ fn Watcher.judge_write(edit self, write: Write) -> List<Hit> {
       holds_part(@target, write.range, after, hit.range, hit.new_value)
     }
 
-    if @states[hit.watch].count_write() { hits.push(hit) }
+    edit state = @states[hit.watch]
+    if state.is_met_by(hit) and state.count_write() { hits.push(hit) }
   }
 
   prove every id: WatchId {
@@ -450,6 +466,14 @@ fn Watcher.judge_write(edit self, write: Write) -> List<Hit> {
   }
 
   hits
+}
+
+// Whether the write that a hit describes meets this watch's condition.
+fn WatchState.is_met_by(self, hit: Hit) -> Bool {
+  if @condition.changes_only and hit.old_value == hit.new_value { return false }
+  comparison = @condition.comparison else return true
+  whole = hit.whole else panic("only a watch with a whole value is given a comparison")
+  comparison.is_met_by(whole.new_value, @range.size())
 }
 
 // Counts a write to this watch, and returns whether it's reported.

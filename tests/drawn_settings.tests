@@ -2,8 +2,9 @@
 
 import random
 import watchpoints { Watcher }
+import watchpoints/condition { Comparison, Condition, Relation }
 import watchpoints/hardware { Target }
-import ./plain { Model }
+import ./plain { Model, Watch }
 
 // Changes one setting of one watch, in both versions.
 pub fn change_a_setting<T: Target + Owned>(
@@ -12,14 +13,39 @@ pub fn change_a_setting<T: Target + Owned>(
   edit model: Model,
 ) {
   if model.watches.is_empty() { return }
-  edit watch = model.watches[rng.below(model.watches.size)]
-  watch.skips = rng.below(5)
-  watcher.set_skips(watch.id, watch.skips)
+  at = rng.below(model.watches.size)
+  condition = random_condition(edit rng, model, model.watches[at])
+  edit watch = model.watches[at]
+  match rng.below(3) {
+    0 => {
+      watch.skips = rng.below(5)
+      watcher.set_skips(watch.id, watch.skips)
+    }
+    else => {
+      watch.condition = condition
+      watcher.set_condition(watch.id, condition)
+    }
+  }
+}
+
+// A comparison is with what the watch holds now, which programs often write again.
+fn random_condition(edit rng: random.Rng, model: Model, watch: Watch) -> Condition {
+  changes_only = rng.chance(0.5)
+  if watch.size > 8 or rng.chance(0.3) { return Condition { changes_only } }
+  is_signed = rng.chance(0.5)
+  value = model.value_of(watch, is_signed)
+  comparison = Comparison {
+    relation: Relation.all[rng.below(4)],
+    number: if is_signed { :signed(Int(value)) } else { :unsigned(u64(value)) },
+  }
+
+  Condition { changes_only, comparison }
 }
 
 pub fn expect_same_states<T: Target + Owned>(watcher: Watcher<T>, model: Model) {
   for watch in model.watches {
     state = watcher.state_of(watch.id)
     expect (state.count, state.skips) == (watch.count, watch.skips)
+    expect state.condition == watch.condition
   }
 }

@@ -2,10 +2,18 @@
 // no traps. It takes one step at a time, and checks every byte of each store against every watch.
 
 import watchpoints { Hit, Stop, WatchId, WholeValue }
+import watchpoints/condition { Condition }
 import watchpoints/hardware { Range }
 import watchpoints/machine { Instruction, Operand, Width }
 
-pub data Watch { id: WatchId, start: Int, size: Int, skips: Int = 0, count: Int = 0 }
+pub data Watch {
+  id: WatchId,
+  start: Int,
+  size: Int,
+  condition: Condition = Condition {},
+  skips: Int = 0,
+  count: Int = 0,
+}
 
 pub data Model {
   program: List<Instruction>,
@@ -66,6 +74,9 @@ pub fn Model.store(edit self, addresses: [Int], value: u64) -> List<Hit> {
   for i, watch in copy @watches {
     shared = addresses.filter(at => watch.start <= at < watch.start + watch.size)
     if shared.is_empty() { continue }
+    has_changed = shared.any(at => @memory[at] != before[at - addresses[0]])
+    if watch.condition.changes_only and not has_changed { continue }
+    if not @meets_comparison(watch) { continue }
     @watches[i].count += 1
     if watch.skips > 0 {
       @watches[i].skips -= 1
@@ -86,6 +97,29 @@ pub fn Model.store(edit self, addresses: [Int], value: u64) -> List<Hit> {
   }
 
   hits
+}
+
+fn Model.meets_comparison(self, watch: Watch) -> Bool {
+  comparison = watch.condition.comparison else return true
+  difference = match comparison.number {
+    :unsigned(n) => @value_of(watch, is_signed: false) - n
+    :signed(n) => @value_of(watch, is_signed: true) - n
+  }
+
+  match comparison.relation {
+    :equal => difference == 0
+    :not_equal => difference != 0
+    :less => difference < 0
+    :greater => difference > 0
+  }
+}
+
+// Reads a watch of at most 8 bytes.
+pub fn Model.value_of(self, watch: Watch, is_signed: Bool) -> i128 {
+  bytes = @memory[watch.start..watch.start + watch.size]
+  var value: i128 = if is_signed and bytes[bytes.size - 1] >= 128 { -1 } else { 0 }
+  for byte in reverse bytes { value = value * 256 + byte }
+  value
 }
 
 fn Model.whole_value(self, watch: Watch) -> u64? {

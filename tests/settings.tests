@@ -1,6 +1,7 @@
 // Tests a watch's count and settings.
 
 import watchpoints { Hit, Refusal, Stats, Stop, WatchId, WatchState, Watcher, WholeValue }
+import watchpoints/condition { Comparison, Condition, Number, Relation }
 import watchpoints/hardware { Range }
 import watchpoints/machine { Instruction, Machine, Operand, Width }
 
@@ -22,6 +23,16 @@ fn bytes(start: Int, size: Int) -> Range { Range { start, end: start + size } }
 fn full_hit(watch: WatchId, instruction: Int, range: Range, old_value: u64, new_value: u64) -> Hit {
   whole = WholeValue { old_value, new_value }
   Hit { watch, instruction, range, old_value, new_value, whole }
+}
+
+// The hit of a write that takes one byte of a watch from 0 to `value`.
+fn byte_hit(watch: WatchId, instruction: Int, at: Int, value: u64, wholes: (u64, u64)) -> Hit {
+  whole = WholeValue { old_value: wholes.0, new_value: wholes.1 }
+  Hit { watch, instruction, range: bytes(at, 1), old_value: 0, new_value: value, whole }
+}
+
+fn comparing(relation: Relation, number: Number) -> Condition {
+  Condition { comparison: Comparison { relation, number } }
 }
 
 test "a new watch has no settings, and counts each write that overlaps it" {
@@ -73,12 +84,105 @@ test "a negative number of skips is refused, and leaves those that were left" {
   expect "{Refusal.negative_skips}" == "the number of skips can't be negative"
 }
 
+test "changes only looks at just the watch's bytes, at any size" {
+  store = Instruction.store(Operand { width: :eight, base: 0, offset: 100 }, 1)
+  var watcher = Watcher.new(Machine.new([:add_constant(1, 1, 1 << 32), store, :jump(0)], 8192))
+  watchpoints.set_register(edit watcher, 1, 5)
+  id = watcher.watch(64, 40)
+  watcher.set_condition(id, Condition { changes_only: true })
+  expect watcher.run() == :hits([
+    Hit {
+      watch: id,
+      instruction: 1,
+      range: bytes(100, 4),
+      old_value: 0,
+      new_value: 5,
+      whole: none,
+    },
+  ])
+
+  expect watcher.run(3000) == :out_of_steps and watcher.target.step_count() == 3002
+  expect watcher.state_of(id).count == 1
+  expect watcher.stats == Stats { traps: 1001, needless_traps: 0 }
+}
+
+test "a comparison is of the whole value, and not of the bytes that were written" {
+  var watcher = storing(:one, [(64, 255), (67, 1)])
+  watchpoints.poke(edit watcher, bytes(64, 4), 1000)
+  id = watcher.watch(64, 4)
+  watcher.set_condition(id, comparing(:greater, :unsigned(1_000_000)))
+  expect watcher.run() == :hits([byte_hit(id, 3, 67, 1, (1023, 16_778_239))])
+  expect watcher.run() == :halted
+}
+
+test "two watches on the same bytes can read them as signed and as unsigned" {
+  var watcher = storing(:one, [(4095, 200), (4097, 128)])
+  (first, second) = (watcher.watch(4095, 3), watcher.watch(4095, 3))
+  watcher.set_condition(first, comparing(:less, :signed(0)))
+  watcher.set_condition(second, comparing(:greater, :unsigned(100)))
+  expect watcher.run() == :hits([byte_hit(second, 1, 4095, 200, (0, 200))])
+  expect watcher.run() == :hits([
+    byte_hit(first, 3, 4097, 128, (200, 8_388_808)),
+    byte_hit(second, 3, 4097, 128, (200, 8_388_808)),
+  ])
+
+  expect (watcher.state_of(first).count, watcher.state_of(second).count) == (1, 2)
+}
+
+test "a write has to meet both parts to use a skip, and a poke is never counted" {
+  var watcher = storing(:four, [7, 7, 3, 7, 7, 7].map(value => (100, u64(value))))
+  id = watcher.watch(100, 4)
+  watcher.set_condition(id, Condition { ..comparing(:equal, :unsigned(7)), changes_only: true })
+  watcher.set_skips(id, 1)
+  expect watcher.run() == :hits([full_hit(id, 7, bytes(100, 4), 3, 7)])
+  watchpoints.poke(edit watcher, bytes(100, 4), 0)
+  expect watcher.run() == :hits([full_hit(id, 9, bytes(100, 4), 0, 7)])
+  expect watcher.run() == :halted and watcher.state_of(id).count == 3
+}
+
+test "setting or clearing a condition leaves the count and the skips alone" {
+  var watcher = storing(:one, [(64, 0), (64, 0), (64, 0), (64, 0)])
+  id = watcher.watch(64, 1)
+  watcher.set_skips(id, 2)
+  expect watcher.run(2) == :out_of_steps
+  watcher.set_condition(id, Condition { changes_only: true })
+  expect watcher.run(2) == :out_of_steps
+  watcher.set_condition(id, Condition {})
+  expect watcher.state_of(id) == WatchState { range: bytes(64, 1), skips: 1, count: 1 }
+  expect watcher.run() == :hits([full_hit(id, 7, bytes(64, 1), 0, 0)])
+}
+
+test "a comparison that doesn't suit the watch is refused, and leaves the earlier condition" {
+  var watcher = storing(:one, [])
+  (large, small) = (watcher.watch(0, 9), watcher.watch(0, 1))
+  earlier = Condition { changes_only: true }
+  for id in [large, small] { watcher.set_condition(id, earlier) }
+
+  relation = each(Relation.all)
+  expect watcher.set_condition(large, comparing(relation, :unsigned(0))) fails :too_large_to_compare
+  number = each(Number.unsigned(256), :signed(128), :signed(-129))
+  expect watcher.set_condition(small, comparing(relation, number)) fails :number_does_not_fit
+  for id in [large, small] { expect watcher.state_of(id).condition == earlier }
+
+  expect "{Refusal.too_large_to_compare}" == "a comparison needs a watch of at most 8 bytes"
+  expect "{Refusal.number_does_not_fit}" == "the watch's bytes can't hold that number"
+}
+
+test "a comparison can be with the last number that the watch holds" {
+  var watcher = storing(:one, [])
+  (size, number) = each((1, Number.signed(-128)), (8, :unsigned(u64.max_value())))
+  id = watcher.watch(0, size)
+  watcher.set_condition(id, comparing(:equal, number))
+  expect watcher.state_of(id).condition == comparing(:equal, number)
+}
+
 test "an unknown or removed id is refused" {
   var watcher = storing(:one, [(64, 1)])
   removed = watcher.watch(64, 1)
   watcher.unwatch(removed)
   id = each(removed, WatchId(0), WatchId(2))
   expect watcher.state_of(id) fails :no_such_watch
+  expect watcher.set_condition(id, Condition { changes_only: true }) fails :no_such_watch
   expect watcher.set_skips(id, 1) fails :no_such_watch
   expect watcher.run() == :halted and watcher.stats.traps == 0
   expect "{Refusal.no_such_watch}" == "no watch has that id, or it has been removed"

@@ -2,6 +2,7 @@
 
 import random
 import watchpoints { Hit, Stop, WatchId, Watcher, WholeValue }
+import watchpoints/condition { Comparison, Condition }
 import watchpoints/hardware { Range }
 import ./blocks { Blocks, Store, fill }
 import ./drawn_settings { change_a_setting, expect_same_states }
@@ -32,6 +33,18 @@ test "instructions of 16 writes each earn their page a register" {
   expect watcher.run() == :halted
   expect watcher.target.spans.has(Range { start: 1000, end: 1002 })
   expect watcher.stats.needless_traps < 1000
+}
+
+test "each write of an instruction is judged on memory as it is then" {
+  var watcher = Watcher.new(Blocks.new([fill(0, 1002)]), each(1, 256))
+  (first, second) = (watcher.watch(1000, 2), watcher.watch(1000, 2))
+  is_7 = Comparison { relation: :equal, number: :unsigned(7) }
+  is_not_7 = Comparison { ..is_7, relation: :not_equal }
+  watcher.set_condition(first, Condition { comparison: is_7 })
+  watcher.set_condition(second, Condition { comparison: is_not_7 })
+  expect watcher.run() == filled(first, 0, 1000, WholeValue { old_value: 0, new_value: 7 })
+  expect watcher.run() == filled(second, 0, 1001, WholeValue { old_value: 7, new_value: 1799 })
+  expect watcher.run() == :halted
 }
 
 // A plain version of Blocks and its watcher, which leaves each store to the other plain version.
