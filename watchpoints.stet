@@ -1,8 +1,8 @@
 // Watches any number of memory ranges on a machine that has only four watch registers.
 //
 // The registers and the page traps only decide which writes are looked at, and between them they
-// always cover every watched byte. What's reported comes from the watches alone, so it can't depend
-// on where the registers are.
+// always cover every watched byte, which is a byte of a watch that's on. What's reported and
+// counted comes from the watches alone, so it can't depend on where the registers are.
 
 pub module
 
@@ -39,6 +39,7 @@ pub data WholeValue { old_value: u64, new_value: u64 }
 // A watch's bytes and settings, and how many writes it has counted.
 pub data WatchState {
   range: Range,
+  is_on: Bool = true,
   condition: Condition = Condition {},
 
   // How many more writes will be counted without being reported.
@@ -117,9 +118,12 @@ pub type Watcher<T: Target + Owned> {
   // The watches of the latest watched write. It's kept so that each doesn't allocate another list.
   found: List<Entry> = [],
 }
-  // The tree has just the watches, and none has an id that's yet to be given out.
+  // The tree has just the watches that are on, and no watch has an id that's yet to be given out.
   claim every entry: Entry {
-    @tree.has(entry) == (@states.get(WatchId(entry.id))?.range == entry.range)
+    @tree.has(entry)
+      == (@states.get(WatchId(entry.id)) is some(state)
+        and state.is_on
+        and state.range == entry.range)
   }
   claim every id: WatchId { Int(id) <= @last_id or not @states.has(id) }
 
@@ -131,9 +135,11 @@ pub type Watcher<T: Target + Owned> {
     if (old self).is_armed() { @is_armed() }
   }
 
-// Whether any watch has this byte.
+// Whether any watch that's on has this byte.
 pub spec fn Watcher.watches(self, address: Int) -> Bool {
-  any id: WatchId { @range_of(id) is some(range) and range.has(address) }
+  any id: WatchId {
+    @states.get(id) is some(state) and state.is_on and state.range.has(address)
+  }
 }
 
 // Whether every watched byte is in a register's span or on a trapped page. This can't be a claim on
@@ -230,9 +236,12 @@ pub fn Watcher.unwatch(edit self, id: WatchId) -> ignorable Bool {
 
   claim if (old self).is_armed() { @is_armed() and @target.has_same_data(old @target) }
 
-  range = @states.swap_remove(id)?.range else return false
-  @tree.remove(Entry { id: Int(id), range })
-  @cover_gaps(range, is_watched: false)
+  state = @states.swap_remove(id) else return false
+  if state.is_on {
+    @tree.remove(Entry { id: Int(id), range: state.range })
+    @cover_gaps(state.range, is_watched: false)
+  }
+
   true
 }
 
@@ -241,6 +250,24 @@ pub fn Watcher.range_of(self, id: WatchId) -> Range? { @states.get(id)?.range }
 
 pub fn Watcher.state_of(self, id: WatchId) -> WatchState fails Refusal {
   @states.get(id) else fail :no_such_watch
+}
+
+// Switches a watch on or off. One that's off keeps its id, settings and count, but traps and
+// registers treat it as removed.
+pub fn Watcher.set_on(edit self, id: WatchId, is_on: Bool) fails Refusal {
+  state = @state_of(id)
+  if state.is_on == is_on { return }
+
+  entry = Entry { id: Int(id), range: state.range }
+  if is_on {
+    @cover_gaps(entry.range, is_watched: true)
+    @tree.insert(entry)
+    @states[id].is_on = true
+  } else {
+    @states[id].is_on = false
+    @tree.remove(entry)
+    @cover_gaps(entry.range, is_watched: false)
+  }
 }
 
 // Replaces a watch's condition, and leaves its count and skips alone. `Condition {}` clears it.
@@ -508,7 +535,7 @@ fn Watcher.hit_on(self, entry: Entry, write: Write, before: u64, after: u64) -> 
   }
 }
 
-// Sets `found` to the watches that overlap a range, oldest first.
+// Sets `found` to the watches that are on and overlap a range, oldest first.
 fn Watcher.find_watches(edit self, range: Range) {
   claim identical(self, Watcher { ..old self, found: @found })
   claim every entry: Entry {

@@ -16,10 +16,14 @@ pub fn change_a_setting<T: Target + Owned>(
   at = rng.below(model.watches.size)
   condition = random_condition(edit rng, model, model.watches[at])
   edit watch = model.watches[at]
-  match rng.below(3) {
+  match rng.below(4) {
     0 => {
       watch.skips = rng.below(5)
       watcher.set_skips(watch.id, watch.skips)
+    }
+    1 => {
+      watch.is_on = rng.chance(0.6)
+      watcher.set_on(watch.id, watch.is_on)
     }
     else => {
       watch.condition = condition
@@ -46,6 +50,6 @@ pub fn expect_same_states<T: Target + Owned>(watcher: Watcher<T>, model: Model) 
   for watch in model.watches {
     state = watcher.state_of(watch.id)
     expect (state.count, state.skips) == (watch.count, watch.skips)
-    expect state.condition == watch.condition
+    expect (state.is_on, state.condition) == (watch.is_on, watch.condition)
   }
 }

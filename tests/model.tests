@@ -1,7 +1,7 @@
 // Compares the watcher on the package's machine with the plain version, on drawn programs.
 
 import random
-import watchpoints { Stop, Watcher }
+import watchpoints { Stop, WatchId, Watcher }
 import watchpoints/hardware { Range, Span }
 import watchpoints/machine { Instruction, Machine, Operand, Width }
 import ./drawn_settings { change_a_setting, expect_same_states }
@@ -12,7 +12,7 @@ fn expect_tight_traps(machine: Machine, watches: [Watch]) {
   spans = machine.watch_registers.filter_map(span => span)
   for span in spans { expect not machine.is_page_trapped(span.start / 4096) }
   for page in 0..memory_size.ceil_div(4096) {
-    needed = plain_spans(watches, page)
+    needed = plain_spans(watches.filter(watch => watch.is_on), page)
     if machine.is_page_trapped(page) {
       expect needed.size > 4 - spans.size
     } else {
@@ -263,6 +263,33 @@ test "reassigning registers never changes the list of hits" {
   }
 
   expect total_moves > 1000
+}
+
+test "traps and registers treat switching a watch just as removing or adding it" (seed: u32) {
+  var rng = random.new(seed)
+  machine = random_machine(edit rng)
+  var switching = Watcher.new(machine, 5), removing = Watcher.new(machine, 5)
+
+  // Each of these has the id that it was last given in `removing`.
+  var watches = List.filled_by(10, _ => {
+    (start, size) = random_range(edit rng)
+    _ = switching.watch(start, size)
+    Watch { id: removing.watch(start, size), start, size }
+  })
+
+  for _ in 0..100 {
+    (at, is_on) = (rng.below(watches.size), rng.chance(0.5))
+    edit watch = watches[at]
+    switching.set_on(WatchId(at + 1), is_on)
+    if is_on and not watch.is_on { watch.id = removing.watch(watch.start, watch.size) }
+    if not is_on { removing.unwatch(watch.id) }
+    watch.is_on = is_on
+
+    _ = switching.run(30)
+    _ = removing.run(30)
+    expect switching.stats == removing.stats
+    expect switching.target.watch_registers == removing.target.watch_registers
+  }
 }
 
 // Expects each page that had a register, and is now trapped, not to fit beside those that kept one.

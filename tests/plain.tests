@@ -10,6 +10,7 @@ pub data Watch {
   id: WatchId,
   start: Int,
   size: Int,
+  is_on: Bool = true,
   condition: Condition = Condition {},
   skips: Int = 0,
   count: Int = 0,
@@ -73,7 +74,7 @@ pub fn Model.store(edit self, addresses: [Int], value: u64) -> List<Hit> {
   var hits = List<Hit>()
   for i, watch in copy @watches {
     shared = addresses.filter(at => watch.start <= at < watch.start + watch.size)
-    if shared.is_empty() { continue }
+    if shared.is_empty() or not watch.is_on { continue }
     has_changed = shared.any(at => @memory[at] != before[at - addresses[0]])
     if watch.condition.changes_only and not has_changed { continue }
     if not @meets_comparison(watch) { continue }

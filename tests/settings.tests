@@ -176,6 +176,57 @@ test "a comparison can be with the last number that the watch holds" {
   expect watcher.state_of(id).condition == comparing(:equal, number)
 }
 
+test "a watch that's off causes no traps, and keeps its place in the order of hits" {
+  var watcher = storing(:four, [(2000, 9), (64, 9), (100, 1), (100, 2)])
+  (large, small) = (watcher.watch(64, 40), watcher.watch(100, 4))
+  watcher.set_on(large, false)
+  watcher.set_on(large, false)
+  expect watcher.run() == :hits([full_hit(small, 5, bytes(100, 4), 0, 1)])
+  expect watcher.stats.traps == 1 and not watcher.state_of(large).is_on
+
+  watcher.set_on(large, true)
+  expect watcher.run() == :hits([
+    Hit { watch: large, instruction: 7, range: bytes(100, 4), old_value: 1, new_value: 2 },
+    full_hit(small, 7, bytes(100, 4), 1, 2),
+  ])
+
+  expect (watcher.state_of(large).count, watcher.state_of(small).count) == (1, 2)
+}
+
+test "a watch that's off can be changed, uses no skips, and stays off after going back" {
+  var watcher = storing(:one, [(64, 1), (64, 1), (64, 2)])
+  id = watcher.watch(64, 1)
+  saved = watcher.target
+  condition = Condition { changes_only: true }
+  watcher.set_on(id, false)
+  watcher.set_condition(id, condition)
+  watcher.set_skips(id, 1)
+  watcher.restore(saved)
+  expect watcher.run() == :halted and watcher.stats.traps == 0
+  expect watcher.range_of(id) == bytes(64, 1)
+  expect watcher.state_of(id)
+    == WatchState { range: bytes(64, 1), is_on: false, condition, skips: 1 }
+
+  watcher.restore(saved)
+  watcher.set_on(id, true)
+  expect watcher.run() == :hits([full_hit(id, 5, bytes(64, 1), 1, 2)])
+}
+
+test "removing a watch that's off leaves another on the same bytes" {
+  var watcher = storing(:one, [(64, 1)])
+  (removed, kept) = (watcher.watch(64, 1), watcher.watch(64, 1))
+  watcher.set_on(removed, false)
+  expect watcher.unwatch(removed) and watcher.range_of(removed) is none
+  expect watcher.run() == :hits([full_hit(kept, 1, bytes(64, 1), 0, 1)])
+}
+
+test "a trap on the bytes of a watch that's off is needless" {
+  var watcher = storing(:one, [(64, 1)])
+  _ = watcher.watch(1000, 40)
+  watcher.set_on(watcher.watch(64, 1), false)
+  expect watcher.run() == :halted and watcher.stats == Stats { traps: 1, needless_traps: 1 }
+}
+
 test "an unknown or removed id is refused" {
   var watcher = storing(:one, [(64, 1)])
   removed = watcher.watch(64, 1)
@@ -183,6 +234,7 @@ test "an unknown or removed id is refused" {
   id = each(removed, WatchId(0), WatchId(2))
   expect watcher.state_of(id) fails :no_such_watch
   expect watcher.set_condition(id, Condition { changes_only: true }) fails :no_such_watch
+  expect watcher.set_on(id, each(true, false)) fails :no_such_watch
   expect watcher.set_skips(id, 1) fails :no_such_watch
   expect watcher.run() == :halted and watcher.stats.traps == 0
   expect "{Refusal.no_such_watch}" == "no watch has that id, or it has been removed"
