@@ -6,7 +6,7 @@
 
 pub module
 
-part proofs/watchpoints
+part by_hand, proofs/watchpoints
 
 import ./condition { Condition, WholeSize }
 import ./coverage { Coverage }
@@ -135,10 +135,25 @@ pub type Watcher<T: Target + Owned> {
     if (old self).is_armed() { @is_armed() }
   }
 
+// What state_of returns, or none where it fails.
+pub spec fn Watcher.state(self, id: WatchId) -> WatchState? { @states.get(id) }
+
+// Whether all the watches but this one are as they were.
+pub spec fn Watcher.has_only_changed(self, id: WatchId, before: Watcher<T>) -> Bool {
+  every other: WatchId { other == id or @state(other) == before.state(other) }
+}
+
+// Whether any watch that reports every write has this byte.
+pub spec fn Watcher.watches_plainly(self, address: Int) -> Bool {
+  any id: WatchId {
+    @state(id) is some(state) and state.is_plain() and state.range.has(address)
+  }
+}
+
 // Whether any watch that's on has this byte.
 pub spec fn Watcher.watches(self, address: Int) -> Bool {
   any id: WatchId {
-    @states.get(id) is some(state) and state.is_on and state.range.has(address)
+    @state(id) is some(state) and state.is_on and state.range.has(address)
   }
 }
 
@@ -209,6 +224,11 @@ pub fn Watcher.watch(edit self, start: Int, size: Int) -> WatchId fails BadRange
       }
   }
 
+  claim if succeeds {
+    @state(result) is some(state) and state.is_plain() and state.count == 0
+  }
+
+  claim if succeeds { @has_only_changed(result, old self) }
   claim if (old self).is_armed() { @is_armed() and @target.has_same_data(old @target) }
 
   if size <= 0 { fail :empty }
@@ -229,7 +249,7 @@ pub fn Watcher.watch(edit self, start: Int, size: Int) -> WatchId fails BadRange
 // Ends a watch. Returns false if there's no such watch.
 pub fn Watcher.unwatch(edit self, id: WatchId) -> ignorable Bool {
   claim result == ((old self).range_of(id) is not none), @range_of(id) is none
-  claim @last_id == old @last_id
+  claim @last_id == old @last_id, @has_only_changed(id, old self)
   claim every other: WatchId {
     other == id or @range_of(other) == (old self).range_of(other)
   }
@@ -249,12 +269,20 @@ pub fn Watcher.unwatch(edit self, id: WatchId) -> ignorable Bool {
 pub fn Watcher.range_of(self, id: WatchId) -> Range? { @states.get(id)?.range }
 
 pub fn Watcher.state_of(self, id: WatchId) -> WatchState fails Refusal {
+  claim if @state(id) is some(state) { succeeds and result == state } else { fails }
+
   @states.get(id) else fail :no_such_watch
 }
 
 // Switches a watch on or off. One that's off keeps its id, settings and count, but traps and
 // registers treat it as removed.
 pub fn Watcher.set_on(edit self, id: WatchId, is_on: Bool) fails Refusal {
+  claim fails == ((old self).state(id) is none)
+  claim if fails or (old self).state(id)?.is_on == is_on { identical(self, old self) }
+  claim if (old self).state(id) is some(was) { @state(id) == WatchState { ..was, is_on } }
+  claim @has_only_changed(id, old self), @last_id == old @last_id
+  claim if (old self).is_armed() { @is_armed() and @target.has_same_data(old @target) }
+
   state = @state_of(id)
   if state.is_on == is_on { return }
 
@@ -272,6 +300,19 @@ pub fn Watcher.set_on(edit self, id: WatchId, is_on: Bool) fails Refusal {
 
 // Replaces a watch's condition, and leaves its count and skips alone. `Condition {}` clears it.
 pub fn Watcher.set_condition(edit self, id: WatchId, condition: Condition) fails Refusal {
+  claim succeeds
+    == ((old self).state(id) is some(was)
+      and if condition.comparison is some(comparison) {
+        was.range.size() <= 8 and comparison.number.is_in_range(was.range.size())
+      })
+
+  claim if fails { identical(self, old self) }
+  claim if succeeds and (old self).state(id) is some(was) {
+    @state(id) == WatchState { ..was, condition }
+  }
+
+  claim @has_only_changed(id, old self), identical(self, Watcher { ..old self, states: @states })
+
   edit state = @states.get(id) else fail :no_such_watch
   if condition.comparison is some(comparison) {
     size = WholeSize.of(state.range.size()) else fail :too_large_to_compare
@@ -283,6 +324,14 @@ pub fn Watcher.set_condition(edit self, id: WatchId, condition: Condition) fails
 
 // Has a watch count its next `skips` writes without reporting them. This replaces any skips left.
 pub fn Watcher.set_skips(edit self, id: WatchId, skips: Int) fails Refusal {
+  claim fails == ((old self).state(id) is none or skips < 0)
+  claim if fails { identical(self, old self) }
+  claim if skips >= 0 and (old self).state(id) is some(was) {
+    @state(id) == WatchState { ..was, skips }
+  }
+
+  claim @has_only_changed(id, old self), identical(self, Watcher { ..old self, states: @states })
+
   edit state = @states.get(id) else fail :no_such_watch
   state.skips = Count.of(skips) else fail :negative_skips
 }
@@ -292,7 +341,7 @@ pub fn Watcher.set_skips(edit self, id: WatchId, skips: Int) fails Refusal {
 pub fn Watcher.restore(edit self, take saved: T) fails WrongMemorySize {
   claim fails == ((old saved).memory_size() != (old @target).memory_size())
   claim if fails { identical(self, old self) }
-  claim every id: WatchId { @range_of(id) == (old self).range_of(id) }
+  claim every id: WatchId { @state(id) == (old self).state(id) }
   claim @last_id == old @last_id, @stats == old @stats
   claim if T.is_proved and succeeds { @target.has_same_data(old saved) }
 
@@ -332,6 +381,7 @@ fn trap_watched_pages<T: Target + Owned>(edit target: T, marks: Coverage) {
 // hit.
 pub fn poke(edit watcher: Watcher<Machine>, range: SmallRange, value: u64) {
   require range.end <= watcher.target.memory.size
+  claim every id: WatchId { watcher.state(id) == (old watcher).state(id) }
 
   watcher.target.poke(range, value)
 }
@@ -360,21 +410,22 @@ pub fn Watcher.run(edit self, max_steps: Int = Int.max_value()) -> Stop {
     @is_armed() and before.target.writes().is_prefix_of(@target.writes())
   }
 
-  // The program never gets past a write to a watched byte, and only stops for one.
+  // The program never gets past a write to a plain watch, and only stops for a watch that's on.
   claim if before.is_armed() {
     if result is :hits(hits) {
-      @has_missed_nothing(before.target, @target.writes().size - 1)
+      @has_missed_nothing(before, @target.writes().size - 1)
         and @target.writes().size > before.target.writes().size
-        and @are_right_hits(hits, @target.writes()[@target.writes().size - 1], before.target)
+        and @are_right_hits(hits, @target.writes()[@target.writes().size - 1], before)
     } else {
-      @has_missed_nothing(before.target, @target.writes().size)
+      @has_missed_nothing(before, @target.writes().size)
     }
   }
 
-  // No watched byte changes without a hit.
+  // No byte of a plain watch changes without a hit.
   claim if before.is_armed() {
     every address: Int {
-      if @watches(address) and @target.byte_at(address) != before.target.byte_at(address) {
+      if before.watches_plainly(address)
+          and @target.byte_at(address) != before.target.byte_at(address) {
         result is :hits(hits) and any hit in hits { hit.range.has(address) }
       }
     }
@@ -390,14 +441,26 @@ pub fn Watcher.run(edit self, max_steps: Int = Int.max_value()) -> Stop {
   step_limit = @target.step_count().saturating_add(max_steps)
   proof tree_has_the_watches(self)
   loop {
-    invariant if before.is_armed() { @is_armed() and @is_quiet_since(before.target) }
+    invariant @has_same_settings(before)
+    invariant if before.is_armed() { @is_armed() and @is_quiet_since(before) }
 
     match @target.resume(step_limit) {
       :trapped(write) => {
         @stats.traps += 1
-        prove if before.is_armed() { @is_armed() and @is_quiet_since(before.target) }
+        prove if before.is_armed() { @is_armed() and @is_quiet_since(before) }
         if @coverage.has_any(write.range) {
+          spec trapped = self
           hits = @judge_write(write)
+          prove if before.is_armed() {
+            if hits.is_empty() {
+              @is_quiet_since(before)
+            } else {
+              @is_right_stop(hits, write, before)
+            }
+          } by {
+            plain_watches_report(before, trapped, self, write, hits)
+          }
+
           if not hits.is_empty() { return :hits(hits) }
         } else {
           @target.step_over()
@@ -411,85 +474,101 @@ pub fn Watcher.run(edit self, max_steps: Int = Int.max_value()) -> Stop {
   }
 }
 
-// Whether none of the writes since `before`, up to number `end`, touched a watched byte.
-pub spec fn Watcher.has_missed_nothing(self, before: T, end: Int) -> Bool {
-  every i in before.writes().size..min(end, @target.writes().size) {
+// Whether none of the writes since `before`, up to number `end`, touched a plain watch.
+pub spec fn Watcher.has_missed_nothing(self, before: Watcher<T>, end: Int) -> Bool {
+  every i in before.target.writes().size..min(end, @target.writes().size) {
     every address: Int {
-      if @target.writes()[i].range.has(address) { not @watches(address) }
+      if @target.writes()[i].range.has(address) { not before.watches_plainly(address) }
     }
   }
 }
 
-// Whether there's one hit for each watch that the write overlaps, oldest first, and no other.
-pub spec fn Watcher.are_right_hits(self, hits: [Hit], write: Write, before: T) -> Bool {
+// Whether there's one hit for each plain watch that the write overlaps, oldest first. Any others
+// are for watches that are on, and that it overlaps too.
+pub spec fn Watcher.are_right_hits(self, hits: [Hit], write: Write, before: Watcher<T>) -> Bool {
   not hits.is_empty()
-    and (every j in 0..hits.size {
-      every i in 0..j { Int(hits[i].watch) < Int(hits[j].watch) }
-    })
+    and is_oldest_first(hits)
     and (every id: WatchId {
-      if @range_of(id) is some(range) and range.overlaps(write.range) {
-        any hit in hits { hit.watch == id }
+      if before.state(id) is some(state)
+          and state.is_plain()
+          and state.range.overlaps(write.range) {
+        has_hit(hits, id)
       }
     })
-    and every hit in hits { @is_true_hit(hit, write, before) }
-}
-
-pub spec fn Watcher.is_true_hit(self, hit: Hit, write: Write, before: T) -> Bool {
-  @range_of(hit.watch) is some(range)
-    and hit.instruction == write.instruction
-    and hit.range.start == max(range.start, write.range.start)
-    and hit.range.end == min(range.end, write.range.end)
-    and before.holds(hit.range, hit.old_value)
-    and @target.holds(hit.range, hit.new_value)
+    and every hit in hits {
+      before.state(hit.watch) is some(state)
+        and state.is_on
+        and state.range.overlaps(write.range)
+        and if state.is_plain() {
+          describes(hit, state.range, SeenWrite { write, before: before.target, after: @target })
+        }
+    }
 }
 
 // Lets a write to watched bytes happen, and returns a hit for each watch that reports it.
 fn Watcher.judge_write(edit self, write: Write) -> List<Hit> {
   spec is_sound = (old self).is_armed() and (old @target).next_write() == write
-  claim @has_same_watches(old self)
-  claim if is_sound { @is_armed() and @target.has_made(write, old @target) }
-  claim if is_sound and (any address: Int { write.range.has(address) and @tree.covers(address) }) {
-    @are_right_hits(result, write, old @target)
-  }
+  claim @has_same_settings(old self)
+  claim if is_sound { @is_armed() and @has_judged(write, result, old self) }
 
   before = @target.peek(write.range)
   @target.step_over()
   after = @target.peek(write.range)
+  spec seen = SeenWrite { write, before: old @target, after: @target }
 
   @find_watches(write.range)
-  var hits = List<Hit>()
-  for done, entry in @found {
-    invariant hits.size == done
-    invariant every i in 0..done { hits[i].watch == WatchId(@found[i].id) }
-    invariant if is_sound {
-      every hit in hits { @is_true_hit(hit, write, old @target) }
+  prove every id: WatchId {
+    if @state(id) is some(state) and state.is_on {
+      @tree.has(Entry { id: Int(id), range: state.range })
     }
-
-    hit = @hit_on(entry, write, before, after)
-    prove if is_sound { (old @target).holds(hit.range, hit.old_value) } by {
-      holds_part(old @target, write.range, before, hit.range, hit.old_value)
-    }
-
-    prove if is_sound { @target.holds(hit.range, hit.new_value) } by {
-      holds_part(@target, write.range, after, hit.range, hit.new_value)
-    }
-
-    edit state = @states[hit.watch]
-    if state.is_met_by(hit) and state.count_write() { hits.push(hit) }
   }
 
   prove every id: WatchId {
-    if @range_of(id) is some(range) { @tree.has(Entry { id: Int(id), range }) }
-  }
-
-  prove every id: WatchId {
-    if @range_of(id) is some(range) and range.overlaps(write.range) {
-      @found.has(Entry { id: Int(id), range })
+    if @state(id) is some(state) and state.is_on and state.range.overlaps(write.range) {
+      @found.has(Entry { id: Int(id), range: state.range })
     }
   }
 
   prove every entry in @found {
-    any hit in hits { hit.watch == WatchId(entry.id) }
+    @state(WatchId(entry.id)) is some(state)
+      and state.is_on
+      and state.range == entry.range
+      and entry.range.overlaps(write.range)
+  }
+
+  var hits = List<Hit>()
+  for done, entry in @found {
+    invariant keeps_settings(@states, old @states)
+    invariant is_oldest_first(hits)
+    invariant every hit in hits {
+      every i in done..@found.size { Int(hit.watch) < @found[i].id }
+    }
+
+    invariant every i in done..@found.size {
+      @states.get(WatchId(@found[i].id)) == (old @states).get(WatchId(@found[i].id))
+    }
+
+    invariant if is_sound { are_true_hits(hits, old @states, seen) }
+    invariant if is_sound {
+      every id: WatchId {
+        is_judged(id, old @states, @states, seen, hits)
+          or any i in done..@found.size { @found[i].id == Int(id) }
+      }
+    }
+
+    hit = hit_on(entry, write, before, after, @target)
+    prove if is_sound { describes(hit, entry.range, seen) } by {
+      hit_is_true(hit, entry.range, seen, before, after)
+    }
+
+    edit state = @states[hit.watch]
+    is_met = state.is_met_by(hit)
+    prove if is_sound { is_met == counts(state, seen) } by {
+      hit_shows_changes(hit, entry.range, seen)
+      if hit.whole is some(whole) { holds_number(seen.after, entry.range, whole.new_value) }
+    }
+
+    if is_met and state.count_write() { hits.push(hit) }
   }
 
   hits
@@ -513,12 +592,23 @@ fn WatchState.count_write(edit self) -> Bool {
 
 // Describes what a write has just done to one watch. The write's bytes held `before`, and now hold
 // `after`.
-fn Watcher.hit_on(self, entry: Entry, write: Write, before: u64, after: u64) -> Hit {
+fn hit_on<T: Target + Owned>(
+  entry: Entry,
+  write: Write,
+  before: u64,
+  after: u64,
+  target: T,
+) -> Hit {
+  claim result.watch == WatchId(entry.id)
+  claim if T.is_proved {
+    is_cut_from(result, entry.range, write, before, after, target)
+  }
+
   range = write.range.intersection(entry.range)
   old_value = bytes_of(before, range.start - write.range.start, range.size())
   new_value = bytes_of(after, range.start - write.range.start, range.size())
   whole = SmallRange.of(entry.range).map(all => {
-    now = @target.peek(all)
+    now = target.peek(all)
     WholeValue {
       old_value: with_bytes(now, range.start - all.start, range.size(), old_value),
       new_value: now,
@@ -568,6 +658,7 @@ fn bytes_of(value: u64, offset: Int, size: Int) -> u64 {
 // Returns a little-endian number with `size` of its bytes replaced, starting at byte `offset`.
 fn with_bytes(value: u64, offset: Int, size: Int, part: u64) -> u64 {
   require 0 <= offset < 8, 1 <= size <= 8 - offset
+  claim is_spliced(result, value, offset, size, part)
 
   mask = (u64.max_value() >> (64 - 8 * size)) <<% (8 * offset)
   (value & ~mask) | ((part <<% (8 * offset)) & mask)
