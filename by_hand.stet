@@ -6,6 +6,61 @@ part of watchpoints
 // A write, and the machine just before it and just after it.
 pub spec data SeenWrite<T: Target + Owned> { write: Write, before: T, after: T }
 
+// Whether `seen_writes` has every write to a watched byte since `start`, in order, with the memory
+// as it really was.
+pub spec fn Watcher.has_seen_every_write(self, start: Watcher<T>) -> Bool {
+  start.is_unwritten_between(@machine_after(@seen_writes.size, start), @target)
+    and every i, seen in @seen_writes {
+      start.is_unwritten_between(@machine_after(i, start), seen.before)
+        and seen.after.has_made(seen.write, seen.before)
+    }
+}
+
+// The machine as it was just after this many of those writes.
+pub spec fn Watcher.machine_after(self, writes: Int, start: Watcher<T>) -> T {
+  if 0 < writes <= @seen_writes.size { @seen_writes[writes - 1].after } else { start.target }
+}
+
+pub spec fn Watcher.is_unwritten_between(self, earlier: T, later: T) -> Bool {
+  earlier.writes().is_prefix_of(later.writes()) and every address: Int {
+    if @watches(address) { later.has_left_alone(address, earlier) }
+  }
+}
+
+// Whether each watch has counted just the writes that meet its condition, and used a skip on each
+// while it had any.
+pub spec fn Watcher.has_counted_by_hand(self, start: Watcher<T>) -> Bool {
+  every id: WatchId {
+    if start.state(id) is some(was) { has_counted(@state(id), was, tally(was, @seen_writes)) }
+  }
+}
+
+// Whether every watch had a skip for each of these writes that it counts.
+pub spec fn Watcher.is_no_hit_due(self, writes: [SeenWrite<T>]) -> Bool {
+  every id: WatchId {
+    if @state(id) is some(state) { tally(state, writes) <= state.skips }
+  }
+}
+
+// Whether the run stopped just after the first write that a watch counted with no skip left, with a
+// true hit for each such watch and no other.
+pub spec fn Watcher.are_hits_by_hand(self, hits: [Hit], start: Watcher<T>) -> Bool {
+  last = @seen_writes.last() else return false
+  identical(last.after, @target)
+    and start.is_no_hit_due(@seen_writes[..@seen_writes.size - 1])
+    and is_oldest_first(hits)
+    and (every id: WatchId {
+      has_hit(hits, id) == (start.state(id) is some(was) and tally(was, @seen_writes) > was.skips)
+    })
+    and every hit in hits {
+      start.state(hit.watch) is some(was) and describes(hit, was.range, last)
+    }
+}
+
+pub spec fn tally<T: Target + Owned>(state: WatchState, writes: [SeenWrite<T>]) -> Int {
+  writes.count(seen => counts(state, seen))
+}
+
 // Whether a watch has the settings that it starts with, and so reports every write to it.
 pub spec fn WatchState.is_plain(self) -> Bool {
   @is_on and not @condition.changes_only and @condition.comparison is none and @skips == 0

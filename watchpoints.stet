@@ -117,6 +117,9 @@ pub type Watcher<T: Target + Owned> {
 
   // The watches of the latest watched write. It's kept so that each doesn't allocate another list.
   found: List<Entry> = [],
+
+  // The latest run's writes to watched bytes, reported or not.
+  seen_writes: ProofOnly<List<SeenWrite<T>>> = proof_only([]),
 }
   // The tree has just the watches that are on, and no watch has an id that's yet to be given out.
   claim every entry: Entry {
@@ -410,6 +413,17 @@ pub fn Watcher.run(edit self, max_steps: Int = Int.max_value()) -> Stop {
     @is_armed() and before.target.writes().is_prefix_of(@target.writes())
   }
 
+  // Each watch's count, skips and hits are what a user would get by hand.
+  claim if before.is_armed() {
+    @has_seen_every_write(before)
+      and @has_counted_by_hand(before)
+      and if result is :hits(hits) {
+        @are_hits_by_hand(hits, before)
+      } else {
+        before.is_no_hit_due(@seen_writes)
+      }
+  }
+
   // The program never gets past a write to a plain watch, and only stops for a watch that's on.
   claim if before.is_armed() {
     if result is :hits(hits) {
@@ -439,15 +453,22 @@ pub fn Watcher.run(edit self, max_steps: Int = Int.max_value()) -> Stop {
   }
 
   step_limit = @target.step_count().saturating_add(max_steps)
+  @seen_writes = proof_only([])
   proof tree_has_the_watches(self)
+  proof tree_has_the_watches(before)
   loop {
     invariant @has_same_settings(before)
     invariant if before.is_armed() { @is_armed() and @is_quiet_since(before) }
+    invariant if before.is_armed() { @has_seen_every_write(before) }
+    invariant if before.is_armed() {
+      @has_counted_by_hand(before) and before.is_no_hit_due(@seen_writes)
+    }
 
     match @target.resume(step_limit) {
       :trapped(write) => {
         @stats.traps += 1
         prove if before.is_armed() { @is_armed() and @is_quiet_since(before) }
+        prove if before.is_armed() { @has_seen_every_write(before) }
         if @coverage.has_any(write.range) {
           spec trapped = self
           hits = @judge_write(write)
@@ -459,6 +480,21 @@ pub fn Watcher.run(edit self, max_steps: Int = Int.max_value()) -> Stop {
             }
           } by {
             plain_watches_report(before, trapped, self, write, hits)
+          }
+
+          prove if before.is_armed() { @has_seen_every_write(before) } by {
+            sees_one_more(before, trapped, self, write)
+          }
+
+          prove if before.is_armed() {
+            @has_counted_by_hand(before)
+              and if hits.is_empty() {
+                before.is_no_hit_due(@seen_writes)
+              } else {
+                @are_hits_by_hand(hits, before)
+              }
+          } by {
+            counts_one_more(before, trapped, self, write, hits)
           }
 
           if not hits.is_empty() { return :hits(hits) }
@@ -515,6 +551,7 @@ fn Watcher.judge_write(edit self, write: Write) -> List<Hit> {
   @target.step_over()
   after = @target.peek(write.range)
   spec seen = SeenWrite { write, before: old @target, after: @target }
+  @seen_writes = proof_only(@seen_writes + [seen])
 
   @find_watches(write.range)
   prove every id: WatchId {

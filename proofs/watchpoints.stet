@@ -33,7 +33,10 @@ spec fn Watcher.is_seen_to(self, page: Int) -> Bool {
 }
 
 spec fn Watcher.has_same_watches(self, other: Watcher<T>) -> Bool {
-  identical(@states, other.states) and identical(@tree, other.tree) and @last_id == other.last_id
+  identical(@states, other.states)
+    and identical(@seen_writes, other.seen_writes)
+    and identical(@tree, other.tree)
+    and @last_id == other.last_id
 }
 
 spec fn Watcher.has_set_gaps(
@@ -85,6 +88,7 @@ spec fn Watcher.is_quiet_since(self, before: Watcher<T>) -> Bool {
 spec fn Watcher.has_judged(self, write: Write, hits: [Hit], before: Watcher<T>) -> Bool {
   seen = SeenWrite { write, before: before.target, after: @target }
   @target.has_made(write, before.target)
+    and identical(@seen_writes, before.seen_writes + [seen])
     and is_oldest_first(hits)
     and are_true_hits(hits, before.states, seen)
     and every id: WatchId { is_judged(id, before.states, @states, seen, hits) }
@@ -145,6 +149,44 @@ proof fn plain_watches_report<T: Target + Owned>(
       has_hit(hits, id)
     }
   }
+}
+
+proof fn sees_one_more<T: Target + Owned>(
+  start: Watcher<T>,
+  trapped: Watcher<T>,
+  now: Watcher<T>,
+  write: Write,
+) {
+  require trapped.has_seen_every_write(start), now.target.has_made(write, trapped.target)
+  require identical(
+    now.seen_writes,
+    trapped.seen_writes + [SeenWrite { write, before: trapped.target, after: now.target }],
+  )
+  claim now.has_seen_every_write(start)
+}
+
+proof fn counts_one_more<T: Target + Owned>(
+  start: Watcher<T>,
+  trapped: Watcher<T>,
+  now: Watcher<T>,
+  write: Write,
+  hits: [Hit],
+) {
+  require trapped.has_same_settings(start), now.has_judged(write, hits, trapped)
+  require trapped.has_counted_by_hand(start), start.is_no_hit_due(trapped.seen_writes)
+  claim now.has_counted_by_hand(start)
+  claim if hits.is_empty() {
+    start.is_no_hit_due(now.seen_writes)
+  } else {
+    now.are_hits_by_hand(hits, start)
+  }
+
+  seen = SeenWrite { write, before: trapped.target, after: now.target }
+  prove every state: WatchState {
+    tally(state, now.seen_writes) == tally(state, trapped.seen_writes) + Int(counts(state, seen))
+  }
+
+  prove identical(now.seen_writes[..now.seen_writes.size - 1], trapped.seen_writes)
 }
 
 proof fn tree_has_the_watches<T: Target + Owned>(watcher: Watcher<T>) {
