@@ -1,5 +1,6 @@
 // Claims about several calls together, on the package's own machine.
 
+import ./condition { Condition }
 import ./hardware { MemorySize, SmallRange }
 import ./machine { Instruction, Machine, Register }
 import ./watchpoints { WatchId, Watcher }
@@ -8,6 +9,9 @@ import ./watchpoints { WatchId, Watcher }
 pub type Action =
   | watch(Int, Int)
   | unwatch(WatchId)
+  | set_on(WatchId, Bool)
+  | set_condition(WatchId, Condition)
+  | set_skips(WatchId, Int)
   | run(Int)
   | restore(Machine)
   | poke(SmallRange, u64)
@@ -28,6 +32,9 @@ pub fn debug(
     match action {
       :watch(start, size) => _ = watcher.watch(start, size) catch _ { continue }
       :unwatch(id) => watcher.unwatch(id)
+      :set_on(id, is_on) => watcher.set_on(id, is_on) catch _ { continue }
+      :set_condition(id, condition) => watcher.set_condition(id, condition) catch _ { continue }
+      :set_skips(id, skips) => watcher.set_skips(id, skips) catch _ { continue }
       :run(max_steps) => _ = watcher.run(max_steps)
       :restore(saved) => watcher.restore(saved) catch _ { continue }
       :poke(range, value) => watchpoints.poke(edit watcher, range, value)

@@ -294,6 +294,11 @@ pub fn Watcher.set_on(edit self, id: WatchId, is_on: Bool) fails Refusal {
     @cover_gaps(entry.range, is_watched: true)
     @tree.insert(entry)
     @states[id].is_on = true
+
+    // This makes the proof several times faster.
+    prove every address: Int {
+      @tree.covers(address) == (entry.range.has(address) or (old @tree).covers(address))
+    }
   } else {
     @states[id].is_on = false
     @tree.remove(entry)
@@ -424,6 +429,11 @@ pub fn Watcher.run(edit self, max_steps: Int = Int.max_value()) -> Stop {
       }
   }
 
+  // Whatever the conditions mean, no counted write goes missing.
+  claim if before.is_armed() { @has_swallowed_nothing(result, before) } by {
+    by_hand_swallows_nothing(before, self, result)
+  }
+
   // The program never gets past a write to a plain watch, and only stops for a watch that's on.
   claim if before.is_armed() {
     if result is :hits(hits) {
@@ -506,6 +516,18 @@ pub fn Watcher.run(edit self, max_steps: Int = Int.max_value()) -> Stop {
       :halted => return :halted
       :faulted(fault) => return :faulted(fault)
       :out_of_steps => return :out_of_steps
+    }
+  }
+}
+
+// Whether each write that a watch counted used a skip or is a hit, and a watch that's off is as it
+// was.
+pub spec fn Watcher.has_swallowed_nothing(self, stop: Stop, before: Watcher<T>) -> Bool {
+  every id: WatchId {
+    if before.state(id) is some(was) and @state(id) is some(now) {
+      now.count - was.count
+          == was.skips - now.skips + Int(stop is :hits(hits) and has_hit(hits, id))
+        and (was.is_on or now == was)
     }
   }
 }

@@ -189,6 +189,28 @@ proof fn counts_one_more<T: Target + Owned>(
   prove identical(now.seen_writes[..now.seen_writes.size - 1], trapped.seen_writes)
 }
 
+proof fn by_hand_swallows_nothing<T: Target + Owned>(
+  start: Watcher<T>,
+  now: Watcher<T>,
+  stop: Stop,
+) {
+  require now.has_counted_by_hand(start)
+  require if stop is :hits(hits) {
+    now.are_hits_by_hand(hits, start)
+  } else {
+    start.is_no_hit_due(now.seen_writes)
+  }
+
+  claim now.has_swallowed_nothing(stop, start)
+
+  // Only the last write can have been counted with no skip left.
+  prove every state: WatchState {
+    if now.seen_writes.size > 0 {
+      tally(state, now.seen_writes) <= tally(state, now.seen_writes[..now.seen_writes.size - 1]) + 1
+    }
+  }
+}
+
 proof fn tree_has_the_watches<T: Target + Owned>(watcher: Watcher<T>) {
   claim every address: Int { watcher.watches(address) == watcher.tree.covers(address) }
 
