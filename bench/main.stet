@@ -2,6 +2,7 @@
 
 import random
 import watchpoints { WatchId, Watcher }
+import watchpoints/condition { Comparison, Condition }
 import watchpoints/machine { Machine, Operand }
 
 const megabyte = 1 << 20
@@ -47,6 +48,14 @@ fn time_watches(title: Str, watches: Int, stride: Int, start: Int, region: Int) 
   time_run(title, edit watcher)
 }
 
+// Every store is to a watch whose condition it doesn't meet.
+fn time_conditions(title: Str, watches: Int) {
+  var watcher = Watcher.new(scribbler(64 * megabyte, 0, 8 * watches))
+  is_zero = Condition { comparison: Comparison { relation: :equal, number: :unsigned(0) } }
+  for i in 0..watches { watcher.set_condition(watcher.watch(8 * i, 8), is_zero) }
+  time_run(title, edit watcher)
+}
+
 // Adds watches at random in the largest memory, and then removes them in a random order.
 fn time_edits(watches: Int, size: Int, region: Int) {
   var rng = random.new(1), watcher = Watcher.new(Machine.new([], 1 << 32)), ids = List<WatchId>()
@@ -78,6 +87,7 @@ fn main() {
   time_watches("16,384 watches, 256 busy pages", 16_384, 4096, megabyte, megabyte)
   time_watches("16,384 watches, every page busy", 16_384, 4096, 0, 64 * megabyte)
   time_watches("16,384 watches, every store a hit", 16_384, 8, 0, 131_072)
+  time_conditions("16,384 watches, every store judged and none reported", 16_384)
   time_watches("1,048,576 watches, every page busy", 1 << 20, 64, 0, 64 * megabyte)
   time_edits(10_000, 8, 64 * megabyte)
   time_edits(1_000_000, 8, 1 << 32)
