@@ -3,7 +3,7 @@
 A Stet package that watches any number of memory ranges on a machine with four watch registers, and
 covers the rest with page traps. A write that overlaps a watch is reported once for that watch, with
 the instruction, the old value and the new value. Writes to neighboring bytes never stop the
-program.
+program. A watch can also have a condition, skip some writes, or be switched off.
 
 ## Using it
 Add this folder to your project with `stet add DIR debug/watchpoints`, and then:
@@ -43,22 +43,57 @@ with `stet build demo/main.stet -o tmp/demo`, and run `tmp/demo`.
 | `watch(start, size)` | Watches bytes at any alignment, and returns an id. It fails if they're empty or not all in memory. |
 | `unwatch(id)` | Ends a watch, and says whether there was one. |
 | `range_of(id)` | Returns a watch's bytes. |
-| `run(max_steps)` | Runs until a write hits, or the program halts, faults or uses up its steps. By default there's no limit. |
-| `restore(saved)` | Goes back, or forward, to a saved machine, such as an earlier copy of `target`. The watches and `stats` stay as they are, and the saved machine's watch registers and page traps don't matter. It fails, and changes nothing, if the memory is of another size. |
+| `set_condition(id, condition)` | Replaces a watch's condition, and leaves its count and skips alone. `Condition {}` clears it. |
+| `set_skips(id, skips)` | Has a watch count that many writes without reporting them. This replaces any skips left, and fails if the number is negative. |
+| `set_on(id, is_on)` | Switches a watch on or off. One that's off reports and counts nothing, and traps and registers treat it as removed. It keeps its id, its settings and its place in the order of hits. |
+| `state_of(id)` | Returns a watch's `range`, `is_on`, `condition`, `skips` left and `count`. |
+| `run(max_steps)` | Runs until a watch reports a write, or the program halts, faults or uses up its steps. By default there's no limit. |
+| `restore(saved)` | Goes back, or forward, to a saved machine, such as an earlier copy of `target`. The watches, with their settings and counts, and `stats` stay as they are, and the saved machine's watch registers and page traps don't matter. It fails, and changes nothing, if the memory is of another size. |
 | `target` | The machine, which you can read, as with `peek`, `registers` and `pc`, and copy, as in `saved = watcher.target`. |
 | `stats` | Counts the traps, the needless traps and the registers' moves. |
 
 A hit's `range` is the bytes that the write and the watch share, and its values are the
-little-endian numbers in those bytes. A write of the same value is a hit too.
+little-endian numbers in those bytes. A write of the same value is a hit too. If the watch has at
+most 8 bytes, the hit's `whole` has the unsigned number in all of them, before and after the write.
 
 Running `target`, stepping it, setting its traps or assigning to it doesn't compile. To take one
 step, call `run(1)`. Between runs, these functions of the module change the package's Machine:
 
 | Call | What it does |
 |-|-|
-| `watchpoints.poke(edit watcher, range, value)` | Stores up to 8 bytes, which have to be in memory. This is never a hit. |
+| `watchpoints.poke(edit watcher, range, value)` | Stores up to 8 bytes, which have to be in memory. This is never a hit, and isn't counted. |
 | `watchpoints.set_register(edit watcher, register, value)` | Sets a general register. |
 | `watchpoints.set_pc(edit watcher, pc)` | Sets the address of the next instruction. |
+
+## Stopping only when it matters
+A watch counts each write that overlaps it and meets its condition. A counted write uses up a skip
+if there's one left, and is otherwise a hit. A new watch is on, with no condition and no skips.
+
+```stet
+import debug/watchpoints/condition { Comparison, Condition }
+
+// Stop when a balance changes and is then negative.
+is_negative = Comparison { relation: :less, number: :signed(0) }
+watcher.set_condition(balance, Condition { changes_only: true, comparison: is_negative })
+
+// Stop at the last write before a crash, by counting the writes and going back.
+saved = watcher.target
+pointer = watcher.watch(64, 8)
+watcher.set_skips(pointer, Int.max_value())
+_ = watcher.run()
+watcher.restore(saved)
+watcher.set_skips(pointer, watcher.state_of(pointer).count - 1)
+_ = watcher.run()
+```
+
+A condition has either or both of these parts, and a write has to meet all that it has.
+- `changes_only`: the write changed at least one of the watch's bytes. This works at any size.
+- `comparison`: the whole value after the write is `:equal` to, `:not_equal` to, `:less` than or
+  `:greater` than a number. That's `:unsigned(n)`, or `:signed(n)` for two's complement at the watch's
+  own size. It's refused if the watch has over 8 bytes, or can't hold the number.
+
+`set_condition`, `set_skips`, `set_on` and `state_of` refuse an unknown or removed id. Each fails with
+a `Refusal` that says why, and changes nothing.
 
 ## The machine
 It has up to 4 GiB of memory in pages of 4,096 bytes, and a store writes 1, 2, 4 or 8 bytes at any
@@ -68,7 +103,7 @@ tests/own_target.tests does.
 
 One of its instructions may make any number of writes, each of 1 to 8 bytes, as in
 tests/blocks.tests. Trap each separately, and have `step_over` make just the one that trapped. Each
-is reported separately. A run stops just after it, even partway through the instruction, and the
+is judged separately. A run stops just after a hit, even partway through the instruction, and the
 next goes on from there. `max_steps` counts the emulator's own steps, and its step count must never
 go down during a run.
 
@@ -78,10 +113,12 @@ closure runs or steps the emulator, sets its watch registers or page traps, resi
 replaces it, hits can be lost without warning. The package's Machine never needs it.
 
 ## How it works
+- A byte is watched if it's in a watch that's on.
 - Each page's watched bytes are split into the fewest spans that cover exactly them. A page either
   has a register for every span, or is trapped. So one with more than four spans is always trapped.
 - On a trap, a bitmap says whether the write touches a watched byte. If not, the trap was needless,
-  and the program goes on. Otherwise an interval tree finds the watches.
+  and the program goes on. Otherwise an interval tree finds the watches, and each judges the write.
+  If none reports it, the program goes on too, but that trap wasn't needless and earns no registers.
 - After each round of needless traps, the registers go to the set of pages that fits and has lately
   caused the most of them per instruction. A page that holds registers can't be seen to go quiet, so
   its score fades, and now and then it's trapped for a round to measure it again. That happens soon
@@ -110,28 +147,38 @@ in 64 MiB of memory.
 | 4 pages, which win the registers | 11 ns | 15 ns |
 | 256 pages, so nearly every store traps | | 40 ns |
 | every page | 45 ns | 130 ns |
-| only watched bytes, so every store is a hit | | 210 ns |
+| only watched bytes, so every store is a hit | | 250 ns |
+| only watched bytes, whose conditions it never meets | | 230 ns |
 
 Adding or removing a small watch takes about 1 µs among 10,000 and 3 µs among a million. Watching
 all 4 GiB at once takes under a second. The bitmap takes up to an eighth of the machine's memory.
 `restore` visits every page, and takes about 15 ms for 64 MiB, including the copy of the machine.
 
 ## What's proved, and what's tested
-These are proved for every call that returns, after any series of `watch`, `unwatch`, `run`,
-`restore`, `poke`, `set_register` and `set_pc` (proved.stet):
+These are proved for every call that returns, after any series of `watch`, `unwatch`,
+`set_condition`, `set_skips`, `set_on`, `run`, `restore`, `poke`, `set_register` and `set_pc`
+(proved.stet):
 - A new watcher traps nothing, and leaves the program's memory as it was.
 - Every watched byte is in a register's span or on a trapped page, wherever the registers have moved.
-- A run never gets past a write to a watched byte, even one that stores the same value. It stops
-  before any further write, with one hit for each watch that the write overlaps, oldest first, and
-  no other.
-- Each hit has the instruction, exactly the shared bytes, and their true old and new values. No
-  watched byte changes during a run without a hit.
-- A run stops for nothing else but a halt, a fault or the end of its steps. So the hits depend only
-  on the watches and the program's writes, and not on the registers.
+- Each watch's count, skips left and hits are just what you'd get by stopping at every write to it,
+  and applying its own switch, condition and skips by hand (by_hand.stet). A run stops just after the
+  first write that any watch reports, with one hit for each watch that does, oldest first, and no
+  other. Each counted write used a skip or is a hit, and a watch that's off stays as it was.
+- Each hit has the instruction, exactly the shared bytes, and their true old and new values. It has
+  the true whole values just when its watch has at most 8 bytes.
+- A run never gets past a write to a watch that's on and has no condition or skips, even one that
+  stores the same value. No byte of such a watch changes during a run without a hit.
+- A run stops for nothing else but a halt, a fault or the end of its steps. So the hits and counts
+  depend only on the watches and the program's writes, and not on the registers.
 - `watch` fails just when its bytes are empty or outside memory, and otherwise gives an id that was
-  never used. `unwatch` ends just that watch. Neither changes another watch or the program's memory.
+  never used, for a watch that's on, with no condition, no skips and a count of 0. `unwatch` ends just
+  that watch. Neither changes another watch or the program's memory.
+- `set_condition`, `set_skips` and `set_on` fail just when this page says, and then change nothing.
+  Otherwise each changes just that setting of that watch, and not the program's memory. Switching a
+  watch to the state that it's in does nothing. Which `Refusal` they give is only tested.
 - `restore` fails just when the memory is of another size, and then changes nothing. Otherwise the
   memory becomes the saved machine's. The watches, their ids and the `stats` stay as they were.
+  Neither it nor `poke` changes a watch's settings, count or skips.
 - A page is split into spans that cover each of its watched bytes once and no other byte. The chosen
   pages never have more than four in all, and a page that wins registers isn't trapped.
 - Blaming a needless trap counts it once against each of its pages that registers could have helped.
@@ -149,13 +196,16 @@ Where the proofs stop:
 These are only tested:
 - **The machine's instructions, and that watching doesn't change what a program computes.** The tests
   compare every stop with a plain version that has its own interpreter. Its drawn programs load,
-  compute addresses, branch, halt and fault, with pokes and restores between runs. One script runs
-  100,000 watches and 2,000,000 stores, while watches come and go.
+  compute addresses, branch, halt and fault, with pokes, restores and changes of settings between
+  runs. One script runs 100,000 watches and 2,000,000 stores, while watches come and go. Another runs
+  as many watches with settings, and one on all 4 GiB.
+- That traps and registers treat a watch that's off as removed, and that a watched write which isn't
+  reported is never needless and earns no registers.
 - That `restore` brings back the rest of the saved machine, and leaves none of its traps. A script
   checks that going around the watcher doesn't compile.
 - **Instructions with several writes.** Drawn sessions with up to 1,000 writes to an instruction, and
-  rounds of 1 trap and up, are compared with a plain version. They go back to machines that were
-  saved partway through an instruction.
+  rounds of 1 trap and up, are compared with a plain version, with and without settings. They go
+  back to machines that were saved partway through an instruction.
 - **That the hottest pages are the right ones,** including that each needless trap is blamed and when
   a round ends. On 100 drawn loops, there are at most 25% more needless traps than the best fixed
   placement gives, and 5% in total. On 100 more, where writes may cross pages, it's 50% and 5%. On 200
