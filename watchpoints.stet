@@ -464,10 +464,8 @@ pub fn Watcher.run(edit self, max_steps: Int = Int.max_value()) -> Stop {
 
   step_limit = @target.step_count().saturating_add(max_steps)
   @seen_writes = proof_only([])
-  proof tree_has_the_watches(self)
   proof tree_has_the_watches(before)
   loop {
-    invariant @has_same_settings(before)
     invariant if before.is_armed() { @is_armed() and @is_quiet_since(before) }
     invariant if before.is_armed() { @has_seen_every_write(before) }
     invariant if before.is_armed() {

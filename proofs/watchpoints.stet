@@ -180,13 +180,6 @@ proof fn counts_one_more<T: Target + Owned>(
   } else {
     now.are_hits_by_hand(hits, start)
   }
-
-  seen = SeenWrite { write, before: trapped.target, after: now.target }
-  prove every state: WatchState {
-    tally(state, now.seen_writes) == tally(state, trapped.seen_writes) + Int(counts(state, seen))
-  }
-
-  prove identical(now.seen_writes[..now.seen_writes.size - 1], trapped.seen_writes)
 }
 
 proof fn by_hand_swallows_nothing<T: Target + Owned>(
@@ -279,6 +272,7 @@ proof fn hit_is_true<T: Target + Owned>(
   require seen.after.has_made(seen.write, seen.before)
   claim describes(hit, range, seen)
 
+  // A part of the write's number is the number in that part of its bytes, both before and after.
   holds_part(seen.before, seen.write.range, before, hit.range, hit.old_value)
   holds_part(seen.after, seen.write.range, after, hit.range, hit.new_value)
 }
@@ -287,6 +281,7 @@ proof fn hit_shows_changes<T: Target + Owned>(hit: Hit, range: Range, seen: Seen
   require describes(hit, range, seen), seen.after.has_made(seen.write, seen.before)
   claim (hit.old_value != hit.new_value) == differs(range, seen.before, seen.after)
 
+  // Each value is just its bytes, so the two are equal when those are.
   holds_number(seen.before, hit.range, hit.old_value)
   holds_number(seen.after, hit.range, hit.new_value)
 }
