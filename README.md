@@ -89,11 +89,11 @@ _ = watcher.run()
 A condition has either or both of these parts, and a write has to meet all that it has.
 - `changes_only`: the write changed at least one of the watch's bytes. This works at any size.
 - `comparison`: the whole value after the write is `:equal` to, `:not_equal` to, `:less` than or
-  `:greater` than a number. That's `:unsigned(n)`, or `:signed(n)` for two's complement at the watch's
-  own size. It's refused if the watch has over 8 bytes, or can't hold the number.
+  `:greater` than a number. That's `:unsigned(n)`, or `:signed(n)` for two's complement at the
+  watch's own size. It's refused if the watch has over 8 bytes, or can't hold the number.
 
-`set_condition`, `set_skips`, `set_on` and `state_of` refuse an unknown or removed id. Each fails with
-a `Refusal` that says why, and changes nothing.
+`set_condition`, `set_skips`, `set_on` and `state_of` refuse an unknown or removed id. Each fails
+with a `Refusal` that says why, and changes nothing.
 
 ## The machine
 It has up to 4 GiB of memory in pages of 4,096 bytes, and a store writes 1, 2, 4 or 8 bytes at any
@@ -171,8 +171,8 @@ These are proved for every call that returns, after any series of `watch`, `unwa
 - A run stops for nothing else but a halt, a fault or the end of its steps. So the hits and counts
   depend only on the watches and the program's writes, and not on the registers.
 - `watch` fails just when its bytes are empty or outside memory, and otherwise gives an id that was
-  never used, for a watch that's on, with no condition, no skips and a count of 0. `unwatch` ends just
-  that watch. Neither changes another watch or the program's memory.
+  never used, for a watch that's on, with no condition, no skips and a count of 0. `unwatch` ends
+  just that watch. Neither changes another watch or the program's memory.
 - `set_condition`, `set_skips` and `set_on` fail just when this page says, and then change nothing.
   Otherwise each changes just that setting of that watch, and not the program's memory. Switching a
   watch to the state that it's in does nothing. Which `Refusal` they give is only tested.
@@ -206,12 +206,12 @@ These are only tested:
 - **Instructions with several writes.** Drawn sessions with up to 1,000 writes to an instruction, and
   rounds of 1 trap and up, are compared with a plain version, with and without settings. They go
   back to machines that were saved partway through an instruction.
-- **That the hottest pages are the right ones,** including that each needless trap is blamed and when
-  a round ends. On 100 drawn loops, there are at most 25% more needless traps than the best fixed
-  placement gives, and 5% in total. On 100 more, where writes may cross pages, it's 50% and 5%. On 200
-  programs that alternate fast and slow loops, it's at most three times as many plus two rounds, and
-  no more in total. On 100 loops with up to 32 writes to an instruction, it's 50% and 10%, and on 100
-  with up to 2,048, it's three times and 15%. Those aren't limits for every program.
+- **That the hottest pages are the right ones,** including that each needless trap is blamed and
+  when a round ends. On 100 drawn loops, there are at most 25% more needless traps than the best
+  fixed placement gives, and 5% in total. On 100 more, where writes may cross pages, it's 50% and
+  5%. On 200 programs that alternate fast and slow loops, it's at most three times as many plus two
+  rounds, and no more in total. On 100 loops with up to 32 writes to an instruction, it's 50% and
+  10%, and on 100 with up to 2,048, it's three times and 15%. Those aren't limits for every program.
 - That a run takes no more steps than it's given, and none after a hit. That the spans are the fewest
   possible, that no page is trapped or register set without need, and that a page keeps its registers
   when its watches change but still fit. That the tree stays balanced, and the `stats`.
