@@ -18,6 +18,8 @@ None.
 8. A watch's hits and count are just what I'd get by stopping at every write to it, and applying its
    switch, condition and skips by hand. No other watch's settings change them.
 9. A refusal says why, and changes nothing.
+10. A moved watch keeps its id, its place in the order of hits, its settings and its count.
+11. A move leaves the machine's memory as it was.
 
 ## Other rules
 - A write that stores the same value counts like any other, unless the watch is for changes only.
@@ -29,10 +31,15 @@ None.
   that their watches were added. Switching a watch off and on doesn't change that order.
 - Setting skips replaces those left, and a negative number is refused. Changing the condition leaves
   the count and the skips alone.
+- A moved watch has its new bytes and no others, and one that's off stays off. Moving it to the
+  bytes that it has does nothing.
+- A move is refused if the watch's comparison couldn't be set at the new size, even while it's off.
+  Otherwise the comparison goes on at that size, which also decides where a signed value's sign is.
 - Two watches on the same bytes are separate, and each gets its own hit. An id is never reused.
-- Reads, a debugger's own `poke`, and going to a saved machine are never hits, and are never
-  counted. They leave every watch's settings, count and skips as they are.
-- Going to a saved machine leaves the registers where they are, and doesn't restart the round.
+- Reads, a debugger's own `poke`, moving a watch and going to a saved machine are never hits, and
+  are never counted. They leave every watch's settings, count and skips as they are.
+- Going to a saved machine leaves the registers where they are, and doesn't restart the round or
+  undo a move.
 - A store that's even partly outside memory faults. It writes nothing, and isn't a hit.
 - Only needless traps earn a page registers. A write to a watch that's on is never one, even if
   nothing is reported, since it would trap wherever the registers were.
@@ -40,8 +47,10 @@ None.
 - Each of an instruction's needless writes counts, so a page is judged by its writes per step.
 - A needless write across two pages counts against both. It counts against neither if the registers
   can't cover both at once, since it would trap wherever they were.
-- Adding, removing or switching a watch only takes a page's registers if it no longer fits beside
-  the other pages that had some.
+- Adding, removing, switching or moving a watch only takes a page's registers if it no longer fits
+  beside the other pages that had some.
+- Traps and registers treat a move as removing the watch and adding it again. But if its new bytes
+  are on a page that has registers, that page comes before any page that had none.
 - No page is trapped while there are enough idle registers to cover it.
 - A tie in score never moves the registers. But a holder's score fades, so equally busy pages take
   turns with them.
