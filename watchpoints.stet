@@ -64,7 +64,7 @@ BadRange is Shown {
   }
 }
 
-// Why a watch's settings couldn't be read or changed.
+// Why a watch couldn't be read, changed or moved.
 pub type Refusal = no_such_watch | too_large_to_compare | number_does_not_fit | negative_skips
 
 Refusal is Shown {
@@ -234,10 +234,7 @@ pub fn Watcher.watch(edit self, start: Int, size: Int) -> WatchId fails BadRange
   claim if succeeds { @has_only_changed(result, old self) }
   claim if (old self).is_armed() { @is_armed() and @target.has_same_data(old @target) }
 
-  if size <= 0 { fail :empty }
-  if start < 0 or start > @target.memory_size() - size { fail :outside_memory }
-
-  range = Range { start, end: start + size }
+  range = @range_in_memory(start, size)
   @last_id += 1
   @cover_gaps(range, is_watched: true)
   @tree.insert(Entry { id: @last_id, range })
@@ -247,6 +244,12 @@ pub fn Watcher.watch(edit self, start: Int, size: Int) -> WatchId fails BadRange
   }
 
   WatchId(@last_id)
+}
+
+fn Watcher.range_in_memory(self, start: Int, size: Int) -> Range fails BadRange {
+  if size <= 0 { fail :empty }
+  if start < 0 or start > @target.memory_size() - size { fail :outside_memory }
+  Range { start, end: start + size }
 }
 
 // Ends a watch. Returns false if there's no such watch.
@@ -306,6 +309,19 @@ pub fn Watcher.set_on(edit self, id: WatchId, is_on: Bool) fails Refusal {
   }
 }
 
+// Gives a watch other bytes, and keeps its id, settings and count. It's refused if `watch` would
+// refuse those bytes, or if set_condition would refuse the watch's condition at their size.
+pub fn Watcher.move_watch(edit self, id: WatchId, start: Int, size: Int) fails Refusal | BadRange {
+  state = @state_of(id)
+  range = @range_in_memory(start, size)
+  check_condition(state.condition, range)
+  if range == state.range { return }
+
+  @set_on(id, false)
+  @states[id].range = range
+  @set_on(id, state.is_on)
+}
+
 // Replaces a watch's condition, and leaves its count and skips alone. `Condition {}` clears it.
 pub fn Watcher.set_condition(edit self, id: WatchId, condition: Condition) fails Refusal {
   claim succeeds
@@ -322,12 +338,15 @@ pub fn Watcher.set_condition(edit self, id: WatchId, condition: Condition) fails
   claim @has_only_changed(id, old self), identical(self, Watcher { ..old self, states: @states })
 
   edit state = @states.get(id) else fail :no_such_watch
-  if condition.comparison is some(comparison) {
-    size = WholeSize.of(state.range.size()) else fail :too_large_to_compare
-    if not comparison.number.fits(size) { fail :number_does_not_fit }
-  }
-
+  check_condition(condition, state.range)
   state.condition = condition
+}
+
+// Refuses a condition that a watch with these bytes can't have.
+fn check_condition(condition: Condition, range: Range) fails Refusal {
+  comparison = condition.comparison else return
+  size = WholeSize.of(range.size()) else fail :too_large_to_compare
+  if not comparison.number.fits(size) { fail :number_does_not_fit }
 }
 
 // Has a watch count its next `skips` writes without reporting them. This replaces any skips left.

@@ -1,38 +1,15 @@
 // Tests a watch's count and settings.
 
 import watchpoints { Hit, Refusal, Stats, Stop, WatchId, WatchState, Watcher, WholeValue }
-import watchpoints/condition { Comparison, Condition, Number, Relation }
+import watchpoints/condition { Condition, Number, Relation }
 import watchpoints/hardware { Range }
-import watchpoints/machine { Instruction, Machine, Operand, Width }
-
-// Makes a watcher for stores of a value at an address, in which store n is instruction 2n + 1.
-fn storing(width: Width, stores: [(Int, u64)]) -> Watcher<Machine> {
-  var program = List<Instruction>()
-  for (address, value) in stores {
-    program.push(:set(1, value))
-    program.push(:store(Operand { width, base: 0, offset: i32(address) }, 1))
-  }
-
-  program.push(:halt)
-  Watcher.new(Machine.new(program, 8192))
-}
-
-fn bytes(start: Int, size: Int) -> Range { Range { start, end: start + size } }
-
-// The hit of a write to all of a watch's bytes.
-fn full_hit(watch: WatchId, instruction: Int, range: Range, old_value: u64, new_value: u64) -> Hit {
-  whole = WholeValue { old_value, new_value }
-  Hit { watch, instruction, range, old_value, new_value, whole }
-}
+import watchpoints/machine { Instruction, Machine, Operand }
+import ./stores { bytes, comparing, full_hit, storing }
 
 // The hit of a write that takes one byte of a watch from 0 to `value`.
 fn byte_hit(watch: WatchId, instruction: Int, at: Int, value: u64, wholes: (u64, u64)) -> Hit {
   whole = WholeValue { old_value: wholes.0, new_value: wholes.1 }
   Hit { watch, instruction, range: bytes(at, 1), old_value: 0, new_value: value, whole }
-}
-
-fn comparing(relation: Relation, number: Number) -> Condition {
-  Condition { comparison: Comparison { relation, number } }
 }
 
 test "a new watch has no settings, and counts each write that overlaps it" {
