@@ -1,4 +1,4 @@
-// Draws watches' settings, for the sessions that compare a watcher with the plain version.
+// Draws watches' settings and moves, for the sessions that compare a watcher with the plain one.
 
 import random
 import watchpoints { Watcher }
@@ -46,9 +46,34 @@ fn random_condition(edit rng: random.Rng, model: Model, watch: Watch) -> Conditi
   Condition { changes_only, comparison }
 }
 
+// Tries to move one watch in both versions. It goes to these bytes, or stays near its own, and may
+// then be empty or outside memory.
+pub fn move_a_watch<T: Target + Owned>(
+  edit rng: random.Rng,
+  elsewhere: (Int, Int),
+  edit watcher: Watcher<T>,
+  edit model: Model,
+) {
+  if model.watches.is_empty() { return }
+  at = rng.below(model.watches.size)
+  watch = model.watches[at]
+  (start, size) = match rng.below(4) {
+    0 => (watch.start, watch.size + rng.below(9) - 4)
+    1 => (watch.start + rng.below(17) - 8, watch.size)
+    else => elsewhere
+  }
+
+  if model.move_watch(at, start, size) {
+    watcher.move_watch(watch.id, start, size)
+  } else {
+    expect watcher.move_watch(watch.id, start, size) fails
+  }
+}
+
 pub fn expect_same_states<T: Target + Owned>(watcher: Watcher<T>, model: Model) {
   for watch in model.watches {
     state = watcher.state_of(watch.id)
+    expect (state.range.start, state.range.size()) == (watch.start, watch.size)
     expect (state.count, state.skips) == (watch.count, watch.skips)
     expect (state.is_on, state.condition) == (watch.is_on, watch.condition)
   }

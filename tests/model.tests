@@ -4,7 +4,7 @@ import random
 import watchpoints { Stop, WatchId, Watcher }
 import watchpoints/hardware { Range, Span }
 import watchpoints/machine { Instruction, Machine, Operand, Width }
-import ./drawn_settings { change_a_setting, expect_same_states }
+import ./drawn_settings { change_a_setting, expect_same_states, move_a_watch }
 import ./plain { Model, Watch }
 
 // Expects the machine to trap every watched byte, and no more pages than it has to.
@@ -168,6 +168,7 @@ fn compare_session(
   edit rng: random.Rng,
   machine: Machine,
   has_settings: Bool = false,
+  has_moves: Bool = false,
 ) -> List<Stop> {
   // With short rounds the registers are always on the move, and with the longest they never are.
   traps_per_round = [1, 2, 5, 30, 0xffff_ffff][rng.below(5)]
@@ -184,6 +185,11 @@ fn compare_session(
 
     if rng.chance(0.2) { meddle(edit rng, edit watcher, edit model) }
     if has_settings and rng.chance(0.5) { change_a_setting(edit rng, edit watcher, edit model) }
+    if has_moves and rng.chance(0.5) {
+      elsewhere = random_range(edit rng)
+      move_a_watch(edit rng, elsewhere, edit watcher, edit model)
+    }
+
     if rng.chance(0.6) {
       max_steps = rng.below(60)
       stop = watcher.run(max_steps)
@@ -244,6 +250,12 @@ test "the two versions agree on hits and counts as settings change" (seed: u32) 
   var rng = random.new(seed)
   machine = if rng.chance(0.5) { random_machine(edit rng) } else { computing_machine(edit rng) }
   _ = compare_session(edit rng, machine, has_settings: true)
+}
+
+test "the two versions agree as watches are moved, and on which moves are refused" (seed: u32) {
+  var rng = random.new(seed)
+  machine = if rng.chance(0.5) { random_machine(edit rng) } else { computing_machine(edit rng) }
+  _ = compare_session(edit rng, machine, has_settings: true, has_moves: true)
 }
 
 test "reassigning registers never changes the list of hits" {

@@ -37,6 +37,24 @@ pub fn Model.poke(edit self, addresses: [Int], value: u64) {
   for i, at in addresses { @memory[at] = value.le_bytes()[i] }
 }
 
+// Moves the watch at this place in the list, and returns whether that could be done.
+pub fn Model.move_watch(edit self, at: Int, start: Int, size: Int) -> Bool {
+  if size < 1 or start < 0 or start + size > @memory.size { return false }
+  if @watches[at].condition.comparison is some(comparison) {
+    if size > 8 { return false }
+    values = i128(1 << (4 * size)) * (1 << (4 * size))
+    fits = match comparison.number {
+      :unsigned(n) => n < values
+      :signed(n) => -values / 2 <= n < values / 2
+    }
+
+    if not fits { return false }
+  }
+
+  @watches[at] = Watch { ..@watches[at], start, size }
+  true
+}
+
 fn Model.step(edit self) -> Stop? {
   if @pc >= @program.size { return :faulted(:no_instruction(@pc)) }
   before = @registers
@@ -91,7 +109,7 @@ pub fn Model.store(edit self, addresses: [Int], value: u64) -> List<Hit> {
       old_value: number(shared.map(at => before[at - addresses[0]])),
       new_value: number(shared.map(at => @memory[at])),
       whole: @whole_value(watch).map(now => WholeValue {
-        old_value: wholes_before[i] else panic("a watch's size never changes"),
+        old_value: wholes_before[i] else panic("a store never changes a watch's size"),
         new_value: now,
       }),
     })

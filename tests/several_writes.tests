@@ -5,7 +5,7 @@ import watchpoints { Hit, Stop, WatchId, Watcher, WholeValue }
 import watchpoints/condition { Comparison, Condition }
 import watchpoints/hardware { Range }
 import ./blocks { Blocks, Store, fill }
-import ./drawn_settings { change_a_setting, expect_same_states }
+import ./drawn_settings { change_a_setting, expect_same_states, move_a_watch }
 import ./plain { Model, Watch }
 
 // The hit of a fill that writes 7 over the 0 in this byte.
@@ -85,7 +85,7 @@ fn random_instruction(edit rng: random.Rng) -> List<Store> {
   List.filled_by(size, _ => Store { range: random_range(edit rng), value: rng.next() })
 }
 
-fn compare_session(seed: u32, has_settings: Bool) {
+fn compare_session(seed: u32, has_settings: Bool, has_moves: Bool = false) {
   var rng = random.new(seed)
   program = List.filled_by(1 + rng.below(6), _ => random_instruction(edit rng))
   passes = 1 + rng.below(8)
@@ -98,6 +98,11 @@ fn compare_session(seed: u32, has_settings: Bool) {
   for _ in 0..60 {
     if has_settings and rng.chance(0.5) {
       change_a_setting(edit rng, edit watcher, edit plain.model)
+    }
+
+    if has_moves and rng.chance(0.5) {
+      elsewhere = random_range(edit rng)
+      move_a_watch(edit rng, (elsewhere.start, elsewhere.size()), edit watcher, edit plain.model)
     }
 
     watches = plain.model.watches
@@ -132,6 +137,10 @@ test "any number of writes and any round size give the plain version's stops" (s
 
 test "they give its stops and counts as the watches' settings change" (seed: u32) {
   compare_session(seed, has_settings: true)
+}
+
+test "they still do as watches are moved, even partway through an instruction" (seed: u32) {
+  compare_session(seed, has_settings: true, has_moves: true)
 }
 
 // An instruction that writes to this many unwatched bytes of a page.
