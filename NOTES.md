@@ -47,10 +47,10 @@ None.
 - Each of an instruction's needless writes counts, so a page is judged by its writes per step.
 - A needless write across two pages counts against both. It counts against neither if the registers
   can't cover both at once, since it would trap wherever they were.
-- Adding, removing, switching or moving a watch only takes a page's registers if it no longer fits
-  beside the other pages that had some.
-- Traps and registers treat a move as removing the watch and adding it again. But if its new bytes
-  are on a page that has registers, that page comes before any page that had none.
+- Adding, removing or switching a watch only takes a page's registers if it no longer fits beside
+  the other pages that had some.
+- The same goes for a move, except that the pages which the watch leaves come first. Each gets any
+  registers that removing the watch would give it, unless the new bytes are on it too.
 - No page is trapped while there are enough idle registers to cover it.
 - A tie in score never moves the registers. But a holder's score fades, so equally busy pages take
   turns with them.

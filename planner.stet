@@ -138,7 +138,7 @@ pub fn Planner.set_span_count(edit self, page: PageNumber, span_count: Int) {
     other == page or @need_of(other) == (old self).need_of(other)
   }
 
-  if @holders.has(page) { @demote(page) }
+  @take_back(page)
   need_before = @need(page)
   if need_before > 0 { @waiting[need_before - 1].swap_remove(page) }
 
@@ -147,6 +147,11 @@ pub fn Planner.set_span_count(edit self, page: PageNumber, span_count: Int) {
   @pages[page].need = u8(need)
   prove @holders.sum(each => need_at(@pages, each)) == @holders.sum(each => need_at(before, each))
   if need > 0 { @waiting[need - 1].add(page) }
+}
+
+// Takes any registers that a page holds.
+pub fn Planner.take_back(edit self, page: PageNumber) {
+  if @holders.has(page) { @demote(page) }
 }
 
 // Gives registers to each of these pages that still fits. This has to wait for the last change,

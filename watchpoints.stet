@@ -317,9 +317,26 @@ pub fn Watcher.move_watch(edit self, id: WatchId, start: Int, size: Int) fails R
   check_condition(state.condition, range)
   if range == state.range { return }
 
+  holders = copy @installed
   @set_on(id, false)
   @states[id].range = range
-  @set_on(id, state.is_on)
+  if state.is_on {
+    @set_on(id, true)
+    @return_registers(holders, left: state.range)
+  }
+}
+
+// Partway through a move, any waiting page may get registers that their holders still need at the
+// end. This returns them. But the pages that the watch left keep theirs, as if it had been removed.
+fn Watcher.return_registers(edit self, holders: [PageNumber], left: Range) {
+  for page in @installed {
+    was_left = left.first_page() <= page <= left.last_page()
+    if not was_left and not holders.has(page) { @planner.take_back(page) }
+  }
+
+  @planner.give_back(holders)
+  @planner.give_out_spares()
+  @install_plan()
 }
 
 // Replaces a watch's condition, and leaves its count and skips alone. `Condition {}` clears it.

@@ -304,10 +304,12 @@ test "traps and registers treat switching a watch just as removing or adding it"
   }
 }
 
-// Expects each page that had a register, and is now trapped, not to fit beside those that kept one.
-fn expect_fair_losses(before: [Span?], machine: Machine, watches: [Watch]) {
+// Expects each page that had a register, and is now trapped, not to fit beside those that kept one
+// and any that a moved watch has left.
+fn expect_fair_losses(before: [Span?], machine: Machine, watches: [Watch], left: [Int] = []) {
   holders = before.filter_map(span => (try span).start / 4096)
-  kept = machine.watch_registers.count(span => span is some(it) and holders.has(it.start / 4096))
+  favored = holders.map(page => Int(page)) + left
+  kept = machine.watch_registers.count(span => span is some(it) and favored.has(it.start / 4096))
   for page in holders {
     if machine.is_page_trapped(page) { expect kept + plain_spans(watches, page).size > 4 }
   }
@@ -336,5 +338,41 @@ test "a change of watches only takes a page's registers if it no longer fits" (s
     }
 
     expect_fair_losses(before, watcher.target, watches)
+  }
+}
+
+fn pages_of(watch: Watch) -> List<Int> {
+  (first, last) = (watch.start / 4096, (watch.start + watch.size - 1) / 4096)
+  List.filled_by(last - first + 1, i => first + i)
+}
+
+test "a move is as good as a removal for the pages that it leaves, and fair to the rest" (
+  seed: u32,
+) {
+  var rng = random.new(seed)
+  var watcher = Watcher.new(random_machine(edit rng), 5)
+  var watches = List.filled_by(2 + rng.below(10), _ => {
+    (start, size) = random_range(edit rng)
+    Watch { id: watcher.watch(start, size), start, size }
+  })
+
+  for _ in 0..100 {
+    _ = watcher.run(30)
+    at = rng.below(watches.size)
+    (start, size) = random_range(edit rng)
+    (was, before) = (watches[at], watcher.target.watch_registers)
+    var removing = copy watcher
+    removing.unwatch(was.id)
+    watcher.move_watch(was.id, start, size)
+    watches[at] = Watch { ..was, start, size }
+
+    for page in pages_of(was) {
+      if pages_of(watches[at]).has(page) { continue }
+      expect removing.target.is_page_trapped(page) or not watcher.target.is_page_trapped(page)
+    }
+
+    expect watcher.stats == removing.stats
+    expect_tight_traps(watcher.target, watches)
+    expect_fair_losses(before, watcher.target, watches, left: pages_of(was))
   }
 }

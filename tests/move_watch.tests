@@ -134,3 +134,29 @@ test "a move to the bytes that a watch has leaves it its register" {
   watcher.move_watch(id, 0, 32)
   expect watcher.target.watch_registers == machine.watch_registers
 }
+
+test "a page keeps its registers when its watch moves within it, though another is waiting" {
+  var watcher = storing(:one, [(0, 1), (2000, 1)], memory_size)
+  id = watcher.watch(0, 32)
+  _ = watcher.watch(5000, 8)
+  watcher.move_watch(id, each(8, 64), 32)
+  expect watcher.run() == :halted and watcher.stats == Stats {}
+}
+
+test "a watch can bring its register to a page that has the rest" {
+  var watcher = storing(:one, [], memory_size)
+  id = watcher.watch(0, 8)
+  _ = watcher.watch(4096, 24)
+  _ = watcher.watch(8192, 8)
+  watcher.move_watch(id, 5000, 8)
+  expect not watcher.target.is_page_trapped(1) and watcher.target.is_page_trapped(2)
+}
+
+test "the page that a watch leaves gets the registers that removing it would give" {
+  var watcher = storing(:one, [(64, 1)], memory_size)
+  _ = watcher.watch(4096, 8)
+  id = watcher.watch(64, 40)
+  _ = watcher.watch(0, 24)
+  watcher.move_watch(id, each(5000, 9000), 8)
+  expect watcher.run() == :halted and watcher.stats.traps == 0
+}
