@@ -56,16 +56,19 @@ fn time_conditions(title: Str, watches: Int) {
   time_run(title, edit watcher)
 }
 
-// Adds watches at random in the largest memory, and then removes them in a random order.
+// Adds watches at random in the largest memory, and moves and then removes them in a random order.
 fn time_edits(watches: Int, size: Int, region: Int) {
   var rng = random.new(1), watcher = Watcher.new(Machine.new([], 1 << 32)), ids = List<WatchId>()
   start = Clock.monotonic()
   for _ in 0..watches { ids.push(watcher.watch(rng.below(region - size + 1), size)) }
-  middle = Clock.monotonic()
+  added = Clock.monotonic()
+  rng.shuffle(edit ids)
+  for id in ids { watcher.move_watch(id, rng.below(region - size + 1), size) }
+  moved = Clock.monotonic()
   rng.shuffle(edit ids)
   for id in ids { watcher.unwatch(id) }
   Console.print(
-    "{watches} watches of {size} bytes in {region / megabyte} MB: {per_item(middle - start, watches)} to add, {per_item(Clock.monotonic() - middle, watches)} to remove"
+    "{watches} watches of {size} bytes in {region / megabyte} MB: {per_item(added - start, watches)} to add, {per_item(moved - added, watches)} to move, {per_item(Clock.monotonic() - moved, watches)} to remove"
   )
 }
 
@@ -92,6 +95,7 @@ fn main() {
   time_edits(10_000, 8, 64 * megabyte)
   time_edits(1_000_000, 8, 1 << 32)
   time_edits(100_000, 16 * megabyte, 64 * megabyte)
-  time_edits(1, 1 << 32, 1 << 32)
+  time_edits(1, 1 << 32, 1 << 32)  // This one has nowhere to move to.
+  time_edits(1, 1 << 31, 1 << 32)
   time_restores(64 * megabyte, 20)
 }
