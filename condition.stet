@@ -39,6 +39,11 @@ pub spec fn Number.is_in_range(self, size: Int) -> Bool {
   }
 }
 
+// Whether a watch of this size can have the condition.
+pub spec fn Condition.suits(self, size: Int) -> Bool {
+  if @comparison is some(comparison) { size <= 8 and comparison.number.is_in_range(size) }
+}
+
 // Whether the comparison is true of a watch of this size, whose bytes are `whole` when unsigned.
 pub spec fn Comparison.is_true_of(self, whole: Int, size: Int) -> Bool {
   difference = match @number {

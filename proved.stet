@@ -9,6 +9,7 @@ import ./watchpoints { WatchId, Watcher }
 pub type Action =
   | watch(Int, Int)
   | unwatch(WatchId)
+  | move_watch(WatchId, Int, Int)
   | set_on(WatchId, Bool)
   | set_condition(WatchId, Condition)
   | set_skips(WatchId, Int)
@@ -32,6 +33,7 @@ pub fn debug(
     match action {
       :watch(start, size) => _ = watcher.watch(start, size) catch _ { continue }
       :unwatch(id) => watcher.unwatch(id)
+      :move_watch(id, start, size) => watcher.move_watch(id, start, size) catch _ { continue }
       :set_on(id, is_on) => watcher.set_on(id, is_on) catch _ { continue }
       :set_condition(id, condition) => watcher.set_condition(id, condition) catch _ { continue }
       :set_skips(id, skips) => watcher.set_skips(id, skips) catch _ { continue }

@@ -130,6 +130,11 @@ pub type Watcher<T: Target + Owned> {
   }
   claim every id: WatchId { Int(id) <= @last_id or not @states.has(id) }
 
+  // No watch is left with a comparison that a run couldn't judge at its size.
+  claim every id: WatchId {
+    if @states.get(id) is some(state) { state.condition.suits(state.range.size()) }
+  }
+
   // The planner knows how many registers each page would take.
   claim every page: PageNumber { knows_need(@planner, @coverage, page) }
 
@@ -312,6 +317,29 @@ pub fn Watcher.set_on(edit self, id: WatchId, is_on: Bool) fails Refusal {
 // Gives a watch other bytes, and keeps its id, settings and count. It's refused if `watch` would
 // refuse those bytes, or if set_condition would refuse the watch's condition at their size.
 pub fn Watcher.move_watch(edit self, id: WatchId, start: Int, size: Int) fails Refusal | BadRange {
+  spec before = old self
+  claim succeeds
+    == (before.state(id) is some(was)
+      and size > 0
+      and start >= 0
+      and start + size <= before.target.memory_size()
+      and was.condition.suits(size))
+
+  // It's the same watch, with the new bytes. Its id is also its place in the order of hits.
+  claim if succeeds and before.state(id) is some(was) {
+    @state(id) is some(now)
+      and now.range.start == start
+      and now.range.size() == size
+      and now == WatchState { ..was, range: now.range }
+  }
+
+  claim @has_only_changed(id, before), @last_id == before.last_id, @stats == before.stats
+  claim if before.is_armed() { @is_armed() and @target.has_same_data(before.target) }
+  claim if fails or @state(id) == before.state(id) { identical(self, before) }
+  claim if before.state(id) is some(was) and not was.is_on {
+    identical(self, Watcher { ..before, states: @states })
+  }
+
   state = @state_of(id)
   range = @range_in_memory(start, size)
   check_condition(state.condition, range)
@@ -329,6 +357,9 @@ pub fn Watcher.move_watch(edit self, id: WatchId, start: Int, size: Int) fails R
 // Partway through a move, any waiting page may get registers that their holders still need at the
 // end. This returns them. But the pages that the watch left keep theirs, as if it had been removed.
 fn Watcher.return_registers(edit self, holders: [PageNumber], left: Range) {
+  claim @has_same_watches(old self), @stats == old @stats
+  claim if (old self).is_armed() { @is_armed() and @target.has_same_data(old @target) }
+
   for page in @installed {
     was_left = left.first_page() <= page <= left.last_page()
     if not was_left and not holders.has(page) { @planner.take_back(page) }
@@ -341,12 +372,7 @@ fn Watcher.return_registers(edit self, holders: [PageNumber], left: Range) {
 
 // Replaces a watch's condition, and leaves its count and skips alone. `Condition {}` clears it.
 pub fn Watcher.set_condition(edit self, id: WatchId, condition: Condition) fails Refusal {
-  claim succeeds
-    == ((old self).state(id) is some(was)
-      and if condition.comparison is some(comparison) {
-        was.range.size() <= 8 and comparison.number.is_in_range(was.range.size())
-      })
-
+  claim succeeds == ((old self).state(id) is some(was) and condition.suits(was.range.size()))
   claim if fails { identical(self, old self) }
   claim if succeeds and (old self).state(id) is some(was) {
     @state(id) == WatchState { ..was, condition }
