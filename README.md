@@ -3,7 +3,7 @@
 A Stet package that watches any number of memory ranges on a machine with four watch registers, and
 covers the rest with page traps. A write that overlaps a watch is reported once for that watch, with
 the instruction, the old value and the new value. Writes to neighboring bytes never stop the
-program. A watch can also have a condition, skip some writes, or be switched off.
+program. A watch can also have a condition, skip some writes, be switched off, or be moved.
 
 ## Using it
 Add this folder to your project with `stet add DIR debug/watchpoints`, and then:
@@ -42,13 +42,14 @@ with `stet build demo/main.stet -o tmp/demo`, and run `tmp/demo`.
 | `Watcher.new(machine)` | Takes over a machine, and clears its watch registers and page traps. A second argument sets how many needless traps make a round (256). |
 | `watch(start, size)` | Watches bytes at any alignment, and returns an id. It fails if they're empty or not all in memory. |
 | `unwatch(id)` | Ends a watch, and says whether there was one. |
+| `move_watch(id, start, size)` | Gives a watch other bytes, and keeps its id, settings and count. See "Following an object" below. |
 | `range_of(id)` | Returns a watch's bytes. |
 | `set_condition(id, condition)` | Replaces a watch's condition, and leaves its count and skips alone. `Condition {}` clears it. |
 | `set_skips(id, skips)` | Has a watch count that many writes without reporting them. This replaces any skips left, and fails if the number is negative. |
 | `set_on(id, is_on)` | Switches a watch on or off. One that's off reports and counts nothing, and traps and registers treat it as removed. It keeps its id, its settings and its place in the order of hits. |
 | `state_of(id)` | Returns a watch's `range`, `is_on`, `condition`, `skips` left and `count`. |
 | `run(max_steps)` | Runs until a watch reports a write, or the program halts, faults or uses up its steps. By default there's no limit. |
-| `restore(saved)` | Goes back, or forward, to a saved machine, such as an earlier copy of `target`. The watches, with their settings and counts, and `stats` stay as they are, and the saved machine's watch registers and page traps don't matter. It fails, and changes nothing, if the memory is of another size. |
+| `restore(saved)` | Goes back, or forward, to a saved machine, such as an earlier copy of `target`. The watches, with their bytes, settings and counts, and `stats` stay as they are, and the saved machine's watch registers and page traps don't matter. It fails, and changes nothing, if the memory is of another size. |
 | `target` | The machine, which you can read, as with `peek`, `registers` and `pc`, and copy, as in `saved = watcher.target`. |
 | `stats` | Counts the traps, the needless traps and the registers' moves. |
 
@@ -94,6 +95,29 @@ A condition has either or both of these parts, and a write has to meet all that 
 
 `set_condition`, `set_skips`, `set_on` and `state_of` refuse an unknown or removed id. Each fails
 with a `Refusal` that says why, and changes nothing.
+
+## Following an object
+When the program reallocates a buffer, move its watch between runs:
+
+```stet
+watcher.move_watch(buffer, new_start, new_size) catch e { Console.print("not moved: {e}") }
+```
+
+It's still the same watch, with its id, its place in the order of hits, its condition, its count, its
+skips left and its switch. It has the new bytes and no others, and those that it leaves cost no more
+than if it had been removed. A move is never a hit, isn't counted and copies no memory. Going to a
+saved machine doesn't undo it. Moving a watch to the bytes that it has does nothing.
+
+A move that's refused changes nothing, and fails with the first of these that applies:
+
+| Failure | Why |
+|-|-|
+| `Refusal.no_such_watch` | The id is unknown or removed. |
+| `BadRange.empty` or `outside_memory` | `watch` would refuse those bytes too. |
+| `Refusal.too_large_to_compare` | The watch has a comparison, and would have over 8 bytes. |
+| `Refusal.number_does_not_fit` | The new size can't hold its comparison's number. |
+
+For the last two, change or clear the condition first. A signed comparison goes by the new size.
 
 ## The machine
 It has up to 4 GiB of memory in pages of 4,096 bytes, and a store writes 1, 2, 4 or 8 bytes at any
@@ -151,11 +175,12 @@ in 64 MiB of memory.
 | only watched bytes, whose conditions it never meets | | 230 ns |
 
 Adding or removing a small watch takes about 1 µs among 10,000 and 3 µs among a million. Watching
-all 4 GiB at once takes under a second. The bitmap takes up to an eighth of the machine's memory.
+all 4 GiB at once takes under a second. A move takes about as long as removing and adding, even if
+few of its bytes differ. The bitmap takes up to an eighth of the machine's memory.
 `restore` visits every page, and takes about 15 ms for 64 MiB, including the copy of the machine.
 
 ## What's proved, and what's tested
-These are proved for every call that returns, after any series of `watch`, `unwatch`,
+These are proved for every call that returns, after any series of `watch`, `unwatch`, `move_watch`,
 `set_condition`, `set_skips`, `set_on`, `run`, `restore`, `poke`, `set_register` and `set_pc`
 (proved.stet):
 - A new watcher traps nothing, and leaves the program's memory as it was.
@@ -176,6 +201,12 @@ These are proved for every call that returns, after any series of `watch`, `unwa
 - `set_condition`, `set_skips` and `set_on` fail just when this page says, and then change nothing.
   Otherwise each changes just that setting of that watch, and not the program's memory. Switching a
   watch to the state that it's in does nothing. Which `Refusal` they give is only tested.
+- `move_watch` fails just when this page says, and then changes nothing. Otherwise the watch has just
+  the new bytes, and keeps its id, and so its place in the order, its settings and its count. The
+  other watches, the program's memory and the `stats` stay as they were. Moving a watch to its own
+  bytes does nothing, and moving one that's off changes no trap or register. Which failure it gives
+  is only tested.
+- No watch ever has a comparison that its size doesn't allow.
 - `restore` fails just when the memory is of another size, and then changes nothing. Otherwise the
   memory becomes the saved machine's. The watches, their ids and the `stats` stay as they were.
   Neither it nor `poke` changes a watch's settings, count or skips.
@@ -196,16 +227,19 @@ Where the proofs stop:
 These are only tested:
 - **The machine's instructions, and that watching doesn't change what a program computes.** The tests
   compare every stop with a plain version that has its own interpreter. Its drawn programs load,
-  compute addresses, branch, halt and fault, with pokes, restores and changes of settings between
-  runs. One script runs 100,000 watches and 2,000,000 stores, while watches come and go. Another runs
-  as many watches with settings, and one on all 4 GiB.
+  compute addresses, branch, halt and fault, with pokes, restores, moves and changes of settings
+  between runs. One script runs 100,000 watches and 2,000,000 stores, while watches come and go.
+  Another runs as many watches with settings, and one on all 4 GiB. A third moves as many, ten times
+  each, and one to all 4 GiB and back to 8 bytes.
+- That the bytes which a moved watch leaves cost no more traps or registers than if it had been
+  removed.
 - That traps and registers treat a watch that's off as removed, and that a watched write which isn't
   reported is never needless and earns no registers.
 - That `restore` brings back the rest of the saved machine, and leaves none of its traps. A script
   checks that going around the watcher doesn't compile.
 - **Instructions with several writes.** Drawn sessions with up to 1,000 writes to an instruction, and
-  rounds of 1 trap and up, are compared with a plain version, with and without settings. They go
-  back to machines that were saved partway through an instruction.
+  rounds of 1 trap and up, are compared with a plain version, with and without settings and moves.
+  They go back to machines that were saved partway through an instruction.
 - **That the hottest pages are the right ones,** including that each needless trap is blamed and
   when a round ends. On 100 drawn loops, there are at most 25% more needless traps than the best
   fixed placement gives, and 5% in total. On 100 more, where writes may cross pages, it's 50% and

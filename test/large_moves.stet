@@ -1,6 +1,5 @@
 // Moves 100,000 watches back and forth between two areas at the top of the largest memory, while a
-// program makes 2,000,000 stores to both. One more watch moves between most of memory and all of
-// it.
+// program makes 2,000,000 stores to both. One more watch grows to all of memory, and then shrinks.
 
 import watchpoints { WatchId, Watcher }
 import watchpoints/machine { Machine, Operand }
