@@ -231,8 +231,9 @@ These are only tested:
   between runs. One script runs 100,000 watches and 2,000,000 stores, while watches come and go.
   Another runs as many watches with settings, and one on all 4 GiB. A third moves as many, ten times
   each, and one to all 4 GiB and back to 8 bytes.
-- That the bytes which a moved watch leaves cost no more traps or registers than if it had been
-  removed.
+- That a moved watch leaves no register on its old bytes, and that a page which it leaves altogether
+  is only trapped if removing it would have left that trapped. Such a page may take the registers of
+  the one that the watch moves to.
 - That traps and registers treat a watch that's off as removed, and that a watched write which isn't
   reported is never needless and earns no registers.
 - That `restore` brings back the rest of the saved machine, and leaves none of its traps. A script
