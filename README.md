@@ -180,49 +180,55 @@ few of its bytes differ. The bitmap takes up to an eighth of the machine's memor
 `restore` visits every page, and takes about 15 ms for 64 MiB, including the copy of the machine.
 
 ## What's proved, and what's tested
-These are proved for every call that returns, after any series of `watch`, `unwatch`, `move_watch`,
-`set_condition`, `set_skips`, `set_on`, `run`, `restore`, `poke`, `set_register` and `set_pc`
-(proved.stet):
+These rules are proved for the package's Machine, after any series of the calls in the two tables
+under "Using it" (proved.stet).
+
+**Hits**
+- If a watch is on and has no condition or skips, every write to it is reported, even one that stores
+  the same value. None of its bytes changes during a run without a hit.
+- Each watch's hits, count and skips left are just what you'd get by stopping at every write to it,
+  and applying its own switch, condition and skips by hand (by_hand.stet). Other watches, and where
+  the registers are, make no difference.
+- Each counted write uses up a skip or is a hit. A run doesn't change a watch that's off.
+- A run stops at the first reported write, before the program makes another. It returns one hit for
+  each watch that reports that write, oldest watch first. Otherwise it stops only for a halt, a fault
+  or the end of its steps.
+- Each hit has the instruction, exactly the bytes that the write and the watch share, and their true
+  old and new values. If the watch has at most 8 bytes, it has the true whole values too.
+
+**Changing watches**
+- `watch`, `move_watch`, `set_condition`, `set_skips` and `set_on` fail just when this page says, and
+  then change nothing. So no watch ever has a comparison that its size doesn't allow.
+- Those calls and `unwatch` never change another watch, or the program's memory.
+- A new watch has the bytes that you gave, and an id that was never used. It's on, with no condition,
+  no skips and a count of 0. `unwatch` ends it.
+- Changing one setting leaves the watch's other settings and its count alone. Switching a watch to
+  the state that it's in does nothing.
+- A moved watch has just its new bytes. It keeps its id, its place in the order of hits, its settings
+  and its count, and the `stats` don't change. Moving it to its own bytes does nothing, and moving
+  one that's off changes no trap or register.
+
+**Changing the machine**
 - A new watcher traps nothing, and leaves the program's memory as it was.
-- Every watched byte is in a register's span or on a trapped page, wherever the registers have moved.
-- Each watch's count, skips left and hits are just what you'd get by stopping at every write to it,
-  and applying its own switch, condition and skips by hand (by_hand.stet). A run stops just after the
-  first write that any watch reports, with one hit for each watch that does, oldest first, and no
-  other. Each counted write used a skip or is a hit, and a watch that's off stays as it was.
-- Each hit has the instruction, exactly the shared bytes, and their true old and new values. It has
-  the true whole values just when its watch has at most 8 bytes.
-- A run never gets past a write to a watch that's on and has no condition or skips, even one that
-  stores the same value. No byte of such a watch changes during a run without a hit.
-- A run stops for nothing else but a halt, a fault or the end of its steps. So the hits and counts
-  depend only on the watches and the program's writes, and not on the registers.
-- `watch` fails just when its bytes are empty or outside memory, and otherwise gives an id that was
-  never used, for a watch that's on, with no condition, no skips and a count of 0. `unwatch` ends
-  just that watch. Neither changes another watch or the program's memory.
-- `set_condition`, `set_skips` and `set_on` fail just when this page says, and then change nothing.
-  Otherwise each changes just that setting of that watch, and not the program's memory. Switching a
-  watch to the state that it's in does nothing. Which `Refusal` they give is only tested.
-- `move_watch` fails just when this page says, and then changes nothing. Otherwise the watch has just
-  the new bytes, and keeps its id, and so its place in the order, its settings and its count. The
-  other watches, the program's memory and the `stats` stay as they were. Moving a watch to its own
-  bytes does nothing, and moving one that's off changes no trap or register. Which failure it gives
-  is only tested.
-- No watch ever has a comparison that its size doesn't allow.
-- `restore` fails just when the memory is of another size, and then changes nothing. Otherwise the
-  memory becomes the saved machine's. The watches, their ids and the `stats` stay as they were.
-  Neither it nor `poke` changes a watch's settings, count or skips.
-- A page is split into spans that cover each of its watched bytes once and no other byte. The chosen
-  pages never have more than four in all, and a page that wins registers isn't trapped.
-- Blaming a needless trap counts it once against each of its pages that registers could have helped.
-  At the end of a round, each page's heat follows planner.stet's formula, and no set of that round's
-  holders and blamed pages that fits is worth more than the one that's chosen.
+- `restore` fails just when the saved memory is of another size, and then changes nothing. Otherwise
+  the memory becomes the saved machine's, and the `stats` stay as they were.
+- Neither `restore` nor `poke` changes any watch.
+
+**Registers and traps**
+- Every watched byte is covered by a register or is on a trapped page.
+- A page that gets registers isn't trapped. Its spans cover each of its watched bytes once, and no
+  other byte. No more than four spans are chosen in all.
+- When a needless trap is scored, it counts once against each of its pages that registers could have
+  helped. At the end of a round, the registers go to the best-scoring set of pages that fits, among
+  those that held registers or had such a trap. The scores follow planner.stet's formula.
 
 Where the proofs stop:
-- They're about the package's Machine, whose stores are recorded in a list that only proofs see. For
-  your own Target they hold only if it sets `is_proved` and proves the claims in hardware.stet.
-- They don't hold after `edit_target_bypassing_watcher`.
+- They show when a call is refused, but which reason it gives is only tested.
 - They don't show that a call ends, or that it never panics. Indexes and sums that the compiler can't
-  prove safe are checked at run time. But it is proved that no number of traps, in however few
-  steps, makes a page's heat overflow or divide by zero.
+  prove safe are checked at run time. But it is proved that working out a page's score never
+  overflows or divides by zero, however many traps come in however few steps.
+- For your own Target, they hold only if it sets `is_proved` and proves the claims in hardware.stet.
+- They don't hold after `edit_target_bypassing_watcher`.
 
 These are only tested:
 - **The machine's instructions, and that watching doesn't change what a program computes.** The tests
@@ -241,15 +247,17 @@ These are only tested:
 - **Instructions with several writes.** Drawn sessions with up to 1,000 writes to an instruction, and
   rounds of 1 trap and up, are compared with a plain version, with and without settings and moves.
   They go back to machines that were saved partway through an instruction.
-- **That the hottest pages are the right ones,** including that each needless trap is blamed and
+- **That the busiest pages get the best scores,** including that each needless trap is scored and
   when a round ends. On 100 drawn loops, there are at most 25% more needless traps than the best
   fixed placement gives, and 5% in total. On 100 more, where writes may cross pages, it's 50% and
   5%. On 200 programs that alternate fast and slow loops, it's at most three times as many plus two
   rounds, and no more in total. On 100 loops with up to 32 writes to an instruction, it's 50% and
   10%, and on 100 with up to 2,048, it's three times and 15%. Those aren't limits for every program.
 - That a run takes no more steps than it's given, and none after a hit. That the spans are the fewest
-  possible, that no page is trapped or register set without need, and that a page keeps its registers
-  when its watches change but still fit. That the tree stays balanced, and the `stats`.
+  possible, and that no page is trapped or register set without need. That the tree stays balanced,
+  and that the `stats` count correctly.
+- That a page keeps its registers when its watches change but still fit. After a move it doesn't
+  always (REVIEWS.md), which costs needless traps but no hits.
 
 A project that imports this package proves its internal preconditions again. The first `stet prove`
 there takes up to a minute longer for that.
