@@ -1,7 +1,8 @@
 // Tests moving a watch to other bytes.
 
-import watchpoints { Hit, Stats, WatchId, WatchState, WholeValue }
+import watchpoints { Hit, Stats, WatchId, WatchState, Watcher, WholeValue }
 import watchpoints/condition { Condition, Number }
+import watchpoints/machine { Machine, Operand }
 import ./stores { bytes, comparing, full_hit, storing }
 
 const memory_size = 16_384
@@ -159,4 +160,29 @@ test "the page that a watch leaves gets the registers that removing it would giv
   _ = watcher.watch(0, 24)
   watcher.move_watch(id, each(5000, 9000), 8)
   expect watcher.run() == :halted and watcher.stats.traps == 0
+}
+
+// Makes a watcher whose program keeps storing to an unwatched byte of page 1.
+fn busy_on_page_1() -> Watcher<Machine> {
+  store = Operand { width: :one, base: 0, offset: 6000 }
+  Watcher.new(Machine.new([:store(store, 1), :jump(0)], memory_size))
+}
+
+test "a page keeps its registers when its watch shrinks off the next page" {
+  var watcher = busy_on_page_1()
+  ids = [(4096, 24), (8184, 16), (0, 8), (9000, 8)].map(((at, size)) => watcher.watch(at, size))
+  expect watcher.run(10_000) == :out_of_steps and watcher.stats.traps == 0
+  watcher.move_watch(ids[1], 8184, 8)
+  expect watcher.run(10_000) == :out_of_steps and watcher.stats.traps == 0
+}
+
+test "a page keeps its registers when its watch slides back and forth over its edge" {
+  var watcher = busy_on_page_1()
+  _ = watcher.watch(0, 16)
+  id = watcher.watch(8184, 24)
+  expect watcher.run(10_000) == :out_of_steps and watcher.stats.traps == 0
+  for move in 0..=200 {
+    watcher.move_watch(id, if move % 2 == 0 { 8176 } else { 8184 }, 24)
+    expect watcher.run(10_000) == :out_of_steps and watcher.stats.traps == 0
+  }
 }
