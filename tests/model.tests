@@ -11,7 +11,7 @@ import ./plain { Model, Watch }
 fn expect_tight_traps(machine: Machine, watches: [Watch]) {
   spans = machine.watch_registers.filter_map(span => span)
   for span in spans { expect not machine.is_page_trapped(span.start / 4096) }
-  for page in 0..memory_size.ceil_div(4096) {
+  for page in 0..machine.memory.size.ceil_div(4096) {
     needed = plain_spans(watches.filter(watch => watch.is_on), page)
     if machine.is_page_trapped(page) {
       expect needed.size > 4 - spans.size
@@ -305,7 +305,7 @@ test "traps and registers treat switching a watch just as removing or adding it"
 }
 
 // Expects each page that had a register, and is now trapped, not to fit beside those that kept one
-// and any that a moved watch has left.
+// and any that a moved watch has left, and that come first.
 fn expect_fair_losses(before: [Span?], machine: Machine, watches: [Watch], left: [Int] = []) {
   holders = before.filter_map(span => (try span).start / 4096)
   favored = holders.map(page => Int(page)) + left
@@ -346,6 +346,31 @@ fn pages_of(watch: Watch) -> List<Int> {
   List.filled_by(last - first + 1, i => first + i)
 }
 
+// Moves one watch. Expects each page that it leaves altogether to get any registers that removing
+// it would give, and no other page to come before those that had some.
+fn expect_fair_move(
+  edit watcher: Watcher<Machine>,
+  edit watches: List<Watch>,
+  at: Int,
+  to: (Int, Int),
+) {
+  (start, size) = to
+  (was, before) = (watches[at], watcher.target.watch_registers)
+  var removing = copy watcher
+  removing.unwatch(was.id)
+  watcher.move_watch(was.id, start, size)
+  watches[at] = Watch { ..was, start, size }
+
+  freed = pages_of(was).filter(
+    page => not pages_of(watches[at]).has(page) and not removing.target.is_page_trapped(page)
+  )
+  for page in freed { expect not watcher.target.is_page_trapped(page) }
+
+  expect watcher.stats == removing.stats
+  expect_tight_traps(watcher.target, watches)
+  expect_fair_losses(before, watcher.target, watches, left: freed)
+}
+
 test "a move is as good as a removal for the pages that it leaves, and fair to the rest" (
   seed: u32,
 ) {
@@ -359,20 +384,41 @@ test "a move is as good as a removal for the pages that it leaves, and fair to t
   for _ in 0..100 {
     _ = watcher.run(30)
     at = rng.below(watches.size)
-    (start, size) = random_range(edit rng)
-    (was, before) = (watches[at], watcher.target.watch_registers)
-    var removing = copy watcher
-    removing.unwatch(was.id)
-    watcher.move_watch(was.id, start, size)
-    watches[at] = Watch { ..was, start, size }
+    expect_fair_move(edit watcher, edit watches, at, random_range(edit rng))
+  }
+}
 
-    for page in pages_of(was) {
-      if pages_of(watches[at]).has(page) { continue }
-      expect removing.target.is_page_trapped(page) or not watcher.target.is_page_trapped(page)
+// Returns an address that's at most three spans from where two of these pages meet.
+fn near_an_edge(edit rng: random.Rng, pages: Int) -> Int {
+  (1 + rng.below(pages - 1)) * 4096 + 8 * (rng.below(7) - 3)
+}
+
+test "so is one whose ends are near the edges of pages, however many pages it keeps" (seed: u32) {
+  var rng = random.new(seed)
+  pages = 2 + rng.below(2 << rng.below(5))
+  var watcher = Watcher.new(Machine.new([], pages * 4096))
+  var watches = List.filled_by(2 + rng.below(8), _ => {
+    (start, size) = (near_an_edge(edit rng, pages), 8 + 8 * rng.below(3))
+    Watch { id: watcher.watch(start, size), start, size }
+  })
+
+  for _ in 0..200 {
+    // The first watch may reach over the others. Each of its ends stays, slides or jumps.
+    was = watches[0]
+    ends = [was.start, was.start + was.size].map(end => match rng.below(3) {
+      0 => end
+      1 => (end + 8 * (rng.below(5) - 2)).clamp(0, pages * 4096)
+      else => near_an_edge(edit rng, pages)
+    })
+
+    if ends[0] < ends[1] {
+      expect_fair_move(edit watcher, edit watches, 0, (ends[0], ends[1] - ends[0]))
     }
 
-    expect watcher.stats == removing.stats
-    expect_tight_traps(watcher.target, watches)
-    expect_fair_losses(before, watcher.target, watches, left: pages_of(was))
+    if rng.chance(0.3) {
+      at = 1 + rng.below(watches.size - 1)
+      small = (near_an_edge(edit rng, pages), 8 + 8 * rng.below(3))
+      expect_fair_move(edit watcher, edit watches, at, small)
+    }
   }
 }
