@@ -256,8 +256,8 @@ These are only tested:
 - That a run takes no more steps than it's given, and none after a hit. That the spans are the fewest
   possible, and that no page is trapped or register set without need. That the tree stays balanced,
   and that the `stats` count correctly.
-- That a page keeps its registers when its watches change but still fit. After a move it doesn't
-  always (REVIEWS.md), which costs needless traps but no hits.
+- That a page keeps its registers when its watches change but still fit. A move only takes them for
+  a page that the watch leaves altogether, and that removing it would have given them to.
 
 A project that imports this package proves its internal preconditions again. The first `stet prove`
 there takes up to a minute longer for that.

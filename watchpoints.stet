@@ -349,20 +349,24 @@ pub fn Watcher.move_watch(edit self, id: WatchId, start: Int, size: Int) fails R
   @set_on(id, false)
   @states[id].range = range
   if state.is_on {
+    freed = @installed.filter(page => is_on_page(state.range, page) and not is_on_page(range, page))
     @set_on(id, true)
-    @return_registers(holders, left: state.range)
+    @return_registers(holders, freed)
   }
 }
 
+fn is_on_page(range: Range, page: PageNumber) -> Bool {
+  range.first_page() <= page <= range.last_page()
+}
+
 // Partway through a move, any waiting page may get registers that their holders still need at the
-// end. This returns them. But the pages that the watch left keep theirs, as if it had been removed.
-fn Watcher.return_registers(edit self, holders: [PageNumber], left: Range) {
+// end. This returns them. But the pages that the watch has freed keep what removing it gave them.
+fn Watcher.return_registers(edit self, holders: [PageNumber], freed: [PageNumber]) {
   claim @has_same_watches(old self), @stats == old @stats
   claim if (old self).is_armed() { @is_armed() and @target.has_same_data(old @target) }
 
   for page in @installed {
-    was_left = left.first_page() <= page <= left.last_page()
-    if not was_left and not holders.has(page) { @planner.take_back(page) }
+    if not freed.has(page) and not holders.has(page) { @planner.take_back(page) }
   }
 
   @planner.give_back(holders)
