@@ -51,6 +51,8 @@ None.
   the other pages that had some.
 - The same goes for a move, except that the pages which the watch leaves come first. Each gets any
   registers that removing the watch would give it, unless the new bytes are on it too.
+- When a watch is removed or switched off, its pages get the idle registers from its ends inward. So
+  a move can tell what removing it would give, without visiting the bytes that it keeps.
 - No page is trapped while there are enough idle registers to cover it.
 - A tie in score never moves the registers. But a holder's score fades, so equally busy pages take
   turns with them.

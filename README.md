@@ -175,9 +175,15 @@ in 64 MiB of memory.
 | only watched bytes, whose conditions it never meets | | 230 ns |
 
 Adding or removing a small watch takes about 1 µs among 10,000 and 3 µs among a million. Watching
-all 4 GiB at once takes under a second. A move takes about as long as removing and adding, even if
-few of its bytes differ. The bitmap takes up to an eighth of the machine's memory.
+all 4 GiB at once takes under a second. The bitmap takes up to an eighth of the machine's memory.
 `restore` visits every page, and takes about 15 ms for 64 MiB, including the copy of the machine.
+
+A move's time goes by the bytes that it gains and loses, however many it keeps. Growing or shrinking
+a watch of 64 MiB by a page takes about 4 µs, so following a buffer a page at a time up to that size
+takes under 0.1 s in all. A move to other bytes altogether is like removing and adding.
+
+Switching a watch visits all of its bytes, as adding or removing it does. Switching one of 64 MiB off
+and on takes about 15 ms.
 
 ## What's proved, and what's tested
 These rules are proved for the package's Machine, after any series of the calls in the two tables
@@ -240,6 +246,8 @@ These are only tested:
 - That a moved watch leaves no register on its old bytes, and that a page which it leaves altogether
   is only trapped if removing it would have left that trapped. Such a page may take the registers of
   the one that the watch moves to.
+- **A move's time.** In drawn moves, it works on at most 16 pages for each that it gains or loses,
+  and 64 more. A script times a watch that grows to 64 MiB and shrinks back, and one that slides.
 - That traps and registers treat a watch that's off as removed, and that a watched write which isn't
   reported is never needless and earns no registers.
 - That `restore` brings back the rest of the saved machine, and leaves none of its traps. A script

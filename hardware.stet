@@ -49,6 +49,8 @@ pub spec fn Range.reaches(self, page: Int) -> Bool {
   @start < (page + 1) * page_size and page * page_size < @end
 }
 
+pub fn Range.contains(self, other: Range) -> Bool { @start <= other.start and other.end <= @end }
+
 pub fn Range.overlaps(self, other: Range) -> Bool {
   claim result == any address: Int { @has(address) and other.has(address) }
 

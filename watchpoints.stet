@@ -242,6 +242,7 @@ pub fn Watcher.watch(edit self, start: Int, size: Int) -> WatchId fails BadRange
   range = @range_in_memory(start, size)
   @last_id += 1
   @cover_gaps(range, is_watched: true)
+  @install_plan()
   @tree.insert(Entry { id: @last_id, range })
   @states[WatchId(@last_id)] = WatchState { range }
   prove every address: Int {
@@ -270,7 +271,8 @@ pub fn Watcher.unwatch(edit self, id: WatchId) -> ignorable Bool {
   state = @states.swap_remove(id) else return false
   if state.is_on {
     @tree.remove(Entry { id: Int(id), range: state.range })
-    @cover_gaps(state.range, is_watched: false)
+    _ = @uncover_inward(state.range)
+    @install_plan()
   }
 
   true
@@ -300,6 +302,7 @@ pub fn Watcher.set_on(edit self, id: WatchId, is_on: Bool) fails Refusal {
   entry = Entry { id: Int(id), range: state.range }
   if is_on {
     @cover_gaps(entry.range, is_watched: true)
+    @install_plan()
     @tree.insert(entry)
     @states[id].is_on = true
 
@@ -310,7 +313,8 @@ pub fn Watcher.set_on(edit self, id: WatchId, is_on: Bool) fails Refusal {
   } else {
     @states[id].is_on = false
     @tree.remove(entry)
-    @cover_gaps(entry.range, is_watched: false)
+    _ = @uncover_inward(entry.range)
+    @install_plan()
   }
 }
 
@@ -345,14 +349,22 @@ pub fn Watcher.move_watch(edit self, id: WatchId, start: Int, size: Int) fails R
   check_condition(state.condition, range)
   if range == state.range { return }
 
-  holders = copy @installed
-  @set_on(id, false)
-  @states[id].range = range
-  if state.is_on {
-    freed = @installed.filter(page => is_on_page(state.range, page) and not is_on_page(range, page))
-    @set_on(id, true)
-    @return_registers(holders, freed)
+  if not state.is_on {
+    @states[id].range = range
+    return
   }
+
+  // This starts just as a removal does, so the pages that it leaves get the same registers.
+  @states[id] = WatchState { ..state, range, is_on: false }
+  @tree.remove(Entry { id: Int(id), range: state.range })
+  kept = @uncover_inward(state.range, until_within: range)
+  freed =
+    @planner.holders.filter(page => is_on_page(state.range, page) and not is_on_page(range, page))
+
+  @cover_gaps(range, is_watched: true, except: kept)
+  @return_registers(freed)
+  @tree.insert(Entry { id: Int(id), range })
+  @states[id].is_on = true
 }
 
 fn is_on_page(range: Range, page: PageNumber) -> Bool {
@@ -361,15 +373,18 @@ fn is_on_page(range: Range, page: PageNumber) -> Bool {
 
 // Partway through a move, any waiting page may get registers that their holders still need at the
 // end. This returns them. But the pages that the watch has freed keep what removing it gave them.
-fn Watcher.return_registers(edit self, holders: [PageNumber], freed: [PageNumber]) {
+fn Watcher.return_registers(edit self, freed: [PageNumber]) {
   claim @has_same_watches(old self), @stats == old @stats
-  claim if (old self).is_armed() { @is_armed() and @target.has_same_data(old @target) }
-
-  for page in @installed {
-    if not freed.has(page) and not holders.has(page) { @planner.take_back(page) }
+  claim identical(@coverage, old @coverage)
+  claim if T.is_proved and (old self).can_install() {
+    @is_trapping() and @target.has_same_data(old @target)
   }
 
-  @planner.give_back(holders)
+  for page in copy @planner.holders {
+    if not freed.has(page) and not @installed.has(page) { @planner.take_back(page) }
+  }
+
+  @planner.give_back(@installed)
   @planner.give_out_spares()
   @install_plan()
 }
@@ -838,24 +853,79 @@ fn Watcher.end_round(edit self) {
 // The round is then longer than an Int can hold, and the longest that it can is as good.
 fn Watcher.steps_this_round(self) -> Int { @target.step_count().saturating_sub(@round_start_step) }
 
-// Starts or stops covering the bytes of a range that no watch in the tree has.
-fn Watcher.cover_gaps(edit self, range: Range, is_watched: Bool) {
-  claim @has_same_watches(old self)
-  claim @has_set_gaps(old self, range.start, range.end, is_watched)
-  claim if T.is_proved and (old self).can_install() {
-    @is_trapping() and @target.has_same_data(old @target)
+// Stops covering the bytes of a range that no watch in the tree has. It works from both ends
+// inward, in steps that double, and gives out the idle registers after each. So what a page gets
+// never depends on those much further in, and a move can stop once all that's left is within its
+// new bytes. Returns what's left then. Call install_plan afterward.
+fn Watcher.uncover_inward(edit self, range: Range, until_within: Range? = none) -> Range? {
+  claim @has_same_watches(old self), @stats == old @stats
+  claim @has_set_gaps(old self, range.start, range.end, false, except: result)
+  claim if result is some(rest) {
+    range.contains(rest) and until_within is some(bytes) and bytes.contains(rest)
   }
 
-  var at: MemorySize = range.start
-  while at < range.end {
-    gap = @tree.first_gap(Range { start: at, end: range.end }) else break
-    @cover(gap, is_watched)
-    at = gap.end
+  claim if T.is_proved and (old self).can_install() {
+    @can_install() and @target.has_same_data(old @target)
+  }
+
+  // This saves a removal all of the steps. A move mustn't search the bytes that it keeps.
+  if until_within is none and @tree.first_gap(range) is none { return none }
+
+  var rest = range, pages = 1
+  loop {
+    invariant range.contains(rest), @has_same_watches(old self)
+    invariant @has_set_gaps(old self, range.start, range.end, false, except: rest)
+
+    inner = without_ends(rest, pages)
+    @cover_gaps(rest, is_watched: false, except: inner)
+    rest = try inner
+    if until_within is some(bytes) and bytes.contains(rest) { return rest }
+    pages *= 2
+  }
+}
+
+// Returns what's left of a range without its first and last so many pages.
+fn without_ends(range: Range, pages: Int) -> Range? {
+  (first, last) = (range.first_page() + pages, range.last_page() - pages)
+  if first > last { return none }
+  Range { start: first * page_size, end: (last + 1) * page_size }
+}
+
+// Starts or stops covering the bytes of a range that no watch in the tree has, except for a part of
+// it, and gives out the idle registers. Call install_plan afterward.
+fn Watcher.cover_gaps(edit self, range: Range, is_watched: Bool, except: Range? = none) {
+  require if except is some(part) { range.contains(part) }
+  claim @has_same_watches(old self), @stats == old @stats
+  claim @has_set_gaps(old self, range.start, range.end, is_watched, except)
+  claim if T.is_proved and (old self).can_install() {
+    @can_install() and @target.has_same_data(old @target)
+  }
+
+  if except is some(part) {
+    @cover_between(range.start, part.start, is_watched)
+    @cover_between(part.end, range.end, is_watched)
+  } else {
+    @cover_between(range.start, range.end, is_watched)
   }
 
   @planner.give_back(@installed)
   @planner.give_out_spares()
-  @install_plan()
+}
+
+// Marks or clears the bytes from start up to end that no watch in the tree has.
+fn Watcher.cover_between(edit self, start: MemorySize, end: MemorySize, is_watched: Bool) {
+  claim @has_same_watches(old self), @stats == old @stats
+  claim @has_set_gaps(old self, start, end, is_watched, except: none)
+  claim if T.is_proved and (old self).can_install() {
+    @can_install() and @target.has_same_data(old @target)
+  }
+
+  var at = start
+  while at < end {
+    gap = @tree.first_gap(Range { start: at, end }) else break
+    @cover(gap, is_watched)
+    at = gap.end
+  }
 }
 
 // Marks or clears some bytes, and traps each of their pages that still has a watched byte.

@@ -137,6 +137,14 @@ test "a page is trapped if its watches don't fit, until enough registers are fre
   expect trapped_pages(watcher) == []
 }
 
+test "when a large watch is removed, the pages nearest its ends get the idle registers" {
+  var watcher = watcher_for([])
+  large = watcher.watch(0, 16 * 4096)
+  for (page, size) in [(1, 16), (8, 8), (14, 16)] { _ = watcher.watch(page * 4096, size) }
+  watcher.unwatch(large)
+  expect trapped_pages(watcher) == [8]
+}
+
 test "a page that outgrows the registers gives them all up" {
   var watcher = watcher_for([])
   _ = watcher.watch(0, 32)

@@ -72,6 +72,19 @@ fn time_edits(watches: Int, size: Int, region: Int) {
   )
 }
 
+// Switches a watch on all of memory off and on, and then shrinks it and grows it by a page.
+fn time_large_watch(memory_size: Int, times: Int) {
+  var watcher = Watcher.new(Machine.new([], memory_size))
+  id = watcher.watch(0, memory_size)
+  start = Clock.monotonic()
+  for i in 0..2 * times { watcher.set_on(id, i % 2 == 1) }
+  switched = Clock.monotonic()
+  for i in 0..2 * times { watcher.move_watch(id, 0, memory_size - (i + 1) % 2 * 4096) }
+  Console.print(
+    "a watch of {memory_size / megabyte} MB: {per_item(switched - start, times)} to switch off and on, {per_item(Clock.monotonic() - switched, 2 * times)} to move by a page"
+  )
+}
+
 // Goes back to a saved machine that has a watch on every page. That includes copying it.
 fn time_restores(memory_size: Int, times: Int) {
   var watcher = Watcher.new(Machine.new([], memory_size))
@@ -97,5 +110,6 @@ fn main() {
   time_edits(100_000, 16 * megabyte, 64 * megabyte)
   time_edits(1, 1 << 32, 1 << 32)  // This one has nowhere to move to.
   time_edits(1, 1 << 31, 1 << 32)
+  time_large_watch(64 * megabyte, 100)
   time_restores(64 * megabyte, 20)
 }

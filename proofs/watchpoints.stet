@@ -45,14 +45,17 @@ spec fn Watcher.has_set_gaps(
   start: Int,
   end: Int,
   is_watched: Bool,
+  except: Range?,
 ) -> Bool {
   every address: Int {
     @coverage.is_watched(address)
-      == if start <= address < end and not before.tree.covers(address) {
-        is_watched
-      } else {
-        before.coverage.is_watched(address)
-      }
+      == if start <= address < end
+          and not (except is some(part) and part.has(address))
+          and not before.tree.covers(address) {
+            is_watched
+          } else {
+            before.coverage.is_watched(address)
+          }
   }
 }
 
