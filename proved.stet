@@ -1,7 +1,7 @@
 // Claims about several calls together, on the package's own machine.
 
 import ./condition { Condition }
-import ./hardware { MemorySize, SmallRange }
+import ./hardware { MemorySize }
 import ./machine { Instruction, Machine, Register }
 import ./watchpoints { WatchId, Watcher }
 
@@ -15,7 +15,7 @@ pub type Action =
   | set_skips(WatchId, Int)
   | run(Int)
   | restore(Machine)
-  | poke(SmallRange, u64)
+  | poke(Int, Int, u64)
   | set_register(Register, u64)
   | set_pc(Size)
 
@@ -39,7 +39,9 @@ pub fn debug(
       :set_skips(id, skips) => watcher.set_skips(id, skips) catch _ { continue }
       :run(max_steps) => _ = watcher.run(max_steps)
       :restore(saved) => watcher.restore(saved) catch _ { continue }
-      :poke(range, value) => watchpoints.poke(edit watcher, range, value)
+      :poke(start, size, value) => watchpoints.poke(edit watcher, start, size, value) catch _ {
+        continue
+      }
       :set_register(register, value) => watchpoints.set_register(edit watcher, register, value)
       :set_pc(pc) => watchpoints.set_pc(edit watcher, pc)
     }

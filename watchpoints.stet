@@ -78,6 +78,17 @@ Refusal is Shown {
   }
 }
 
+pub type BadPoke = bad_size | outside_memory
+
+BadPoke is Shown {
+  fn text(self) -> Text {
+    match self {
+      :bad_size => "a poke has to be of 1 to 8 bytes"
+      :outside_memory => "a poke has to be wholly inside the machine's memory"
+    }
+  }
+}
+
 pub data WrongMemorySize { expected: MemorySize, found: MemorySize }
 
 WrongMemorySize is Shown {
@@ -466,13 +477,34 @@ fn trap_watched_pages<T: Target + Owned>(edit target: T, marks: Coverage) {
   }
 }
 
-// Stores the low bytes of a value in the machine's memory, which has to have them. This is never a
-// hit.
-pub fn poke(edit watcher: Watcher<Machine>, range: SmallRange, value: u64) {
-  require range.end <= watcher.target.memory.size
-  claim every id: WatchId { watcher.state(id) == (old watcher).state(id) }
+// Stores the low `size` bytes of a value in the machine's memory. This is never a hit.
+pub fn poke(edit watcher: Watcher<Machine>, start: Int, size: Int, value: u64) fails BadPoke {
+  spec before = old watcher
 
-  watcher.target.poke(range, value)
+  // The start and the size may be whatever the debugger's user typed.
+  claim never panics
+  claim if size < 1 or size > 8 {
+    fails BadPoke.bad_size
+  } else if start < 0 or start + size > before.target.memory.size {
+    fails BadPoke.outside_memory
+  } else {
+    succeeds
+  }
+
+  claim if fails { identical(watcher, before) }
+  claim every id: WatchId { watcher.state(id) == before.state(id) }
+  claim if succeeds {
+    every address: Int {
+      watcher.target.byte_at(address)
+        == if start <= address < start + size {
+          u8.wrap(value >> (8 * (address - start)))
+        } else {
+          before.target.byte_at(address)
+        }
+    }
+  }
+
+  watcher.target.poke(Range { start, end: start + size }, value)
 }
 
 pub fn set_register(edit watcher: Watcher<Machine>, register: Register, value: u64) {

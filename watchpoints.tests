@@ -58,7 +58,7 @@ test "a write across two pages and several spans is one hit" {
 
 test "a hit has the whole value of a watch of 8 bytes, but not of one of 9" {
   var watcher = watcher_for([Store { address: 4099, value: 0xaaff, width: :two }])
-  poke(edit watcher, Range { start: 4092, end: 4100 }, 0x8877_6655_4433_2211)
+  poke(edit watcher, 4092, 8, 0x8877_6655_4433_2211)
   (small, large) = (watcher.watch(4092, 8), watcher.watch(4091, 9))
   expect watcher.run() == :hits([
     hit(small, 1, 4099, 1, (0x88, 0xff)).with_whole(0x8877_6655_4433_2211, 0xff77_6655_4433_2211),
@@ -79,7 +79,7 @@ test "each watch that a write overlaps gets a hit, in the order that they were a
 test "a debugger's own write isn't a hit, and storing the same value again is" {
   var watcher = watcher_for([Store { address: 5, value: 9 }])
   id = watcher.watch(5, 1)
-  poke(edit watcher, Range { start: 5, end: 6 }, 9)
+  poke(edit watcher, 5, 1, 9)
   expect watcher.run() == :hits([hit(id, 1, 5, 1, (9, 9)).with_whole(9, 9)])
 }
 

@@ -2,7 +2,6 @@
 // balance. It keeps rewriting one name, and in the end it goes a byte too far.
 
 import watchpoints { WatchId, Watcher }
-import watchpoints/hardware { Range }
 import watchpoints/machine { Instruction, Machine, Operand }
 
 const accounts = 1000
@@ -32,7 +31,7 @@ fn main() {
   var owners = Map<WatchId, Int>()
   for account in 0..accounts {
     balance = account * account_size + name_size
-    watchpoints.poke(edit watcher, Range { start: balance, end: balance + 8 }, 100)
+    watchpoints.poke(edit watcher, balance, 8, 100)
     owners[watcher.watch(balance, 8)] = account
   }
 

@@ -134,7 +134,7 @@ fn meddle(edit rng: random.Rng, edit watcher: Watcher<Machine>, edit model: Mode
     }
     else => {
       (start, size) = (random_address(edit rng), 1 + rng.below(8))
-      watchpoints.poke(edit watcher, Range { start, end: start + size }, value)
+      watchpoints.poke(edit watcher, start, size, value)
       model.poke(List.filled_by(size, i => start + i), value)
     }
   }

@@ -46,7 +46,7 @@ test "a moved watch keeps its condition, count and skips, and judges its new byt
   counted = WatchState { range: bytes(100, 4), condition, skips: 1, count: 1 }
   expect watcher.state_of(id) == counted
 
-  watchpoints.poke(edit watcher, bytes(5000, 4), minus(1))
+  watchpoints.poke(edit watcher, 5000, 4, minus(1))
   watcher.move_watch(id, 5000, 4)
   expect watcher.state_of(id) == WatchState { ..counted, range: bytes(5000, 4) }
   expect watcher.run() == :hits([full_hit(id, 9, bytes(5000, 4), 4_294_967_294, 4_294_967_293)])
@@ -116,7 +116,7 @@ test "a signed comparison goes by the watch's new size" {
 
 test "a move copies no memory, and leaves another watch the bytes that they shared" {
   var watcher = storing(:one, [(100, 1), (103, 2), (104, 3)], memory_size)
-  watchpoints.poke(edit watcher, bytes(101, 2), 0x0909)
+  watchpoints.poke(edit watcher, 101, 2, 0x0909)
   (moved, kept) = (watcher.watch(100, 4), watcher.watch(100, 1))
   memory = watcher.target.memory
   watcher.move_watch(moved, 104, 2)

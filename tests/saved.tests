@@ -95,7 +95,7 @@ test "memory, a general register and pc can be set between runs" {
   _ = watcher.watch(100, 4)
   expect watcher.run() == first_watch_sees(0, 42)
 
-  watchpoints.poke(edit watcher, Range { start: 100, end: 104 }, 5)
+  watchpoints.poke(edit watcher, 100, 4, 5)
   watchpoints.set_register(edit watcher, 1, 9)
   watchpoints.set_pc(edit watcher, 1)
   expect watcher.run() == first_watch_sees(5, 9)

@@ -85,7 +85,7 @@ test "changes only looks at just the watch's bytes, at any size" {
 
 test "a comparison is of the whole value, and not of the bytes that were written" {
   var watcher = storing(:one, [(64, 255), (67, 1)])
-  watchpoints.poke(edit watcher, bytes(64, 4), 1000)
+  watchpoints.poke(edit watcher, 64, 4, 1000)
   id = watcher.watch(64, 4)
   watcher.set_condition(id, comparing(:greater, :unsigned(1_000_000)))
   expect watcher.run() == :hits([byte_hit(id, 3, 67, 1, (1023, 16_778_239))])
@@ -112,7 +112,7 @@ test "a write has to meet both parts to use a skip, and a poke is never counted"
   watcher.set_condition(id, Condition { ..comparing(:equal, :unsigned(7)), changes_only: true })
   watcher.set_skips(id, 1)
   expect watcher.run() == :hits([full_hit(id, 7, bytes(100, 4), 3, 7)])
-  watchpoints.poke(edit watcher, bytes(100, 4), 0)
+  watchpoints.poke(edit watcher, 100, 4, 0)
   expect watcher.run() == :hits([full_hit(id, 9, bytes(100, 4), 0, 7)])
   expect watcher.run() == :halted and watcher.state_of(id).count == 3
 }
