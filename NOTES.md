@@ -1,7 +1,9 @@
 # Notes
 
 ## Open questions
-None.
+- Should a mistyped read, register or pc be refused too, as a poke is? `target.peek` outside memory
+  panics, as does passing `set_register` a register over 15 or `set_pc` a negative number. For now a
+  debugger has to check those itself, and README.md says so.
 
 ## Rules that must always hold
 1. A write that overlaps my watch by even one byte is reported exactly once for that watch, if it's
@@ -17,9 +19,11 @@ None.
    README.md gives the measured limits.
 8. A watch's hits and count are just what I'd get by stopping at every write to it, and applying its
    switch, condition and skips by hand. No other watch's settings change them.
-9. A refusal says why, and changes nothing.
+9. A refusal says why, and changes nothing. A poke that can't be made is refused.
 10. A moved watch keeps its id, its place in the order of hits, its settings and its count.
 11. A move leaves the machine's memory as it was.
+12. A move only takes a page's registers if it no longer fits beside the other pages that had some,
+    or if removing the watch would have given them to a page that the watch leaves altogether.
 
 ## Other rules
 - A write that stores the same value counts like any other, unless the watch is for changes only.

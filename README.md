@@ -62,9 +62,12 @@ step, call `run(1)`. Between runs, these functions of the module change the pack
 
 | Call | What it does |
 |-|-|
-| `watchpoints.poke(edit watcher, range, value)` | Stores up to 8 bytes, which have to be in memory. This is never a hit, and isn't counted. |
+| `watchpoints.poke(edit watcher, start, size, value)` | Stores a value's low bytes. This is never a hit, and isn't counted. It fails with `BadPoke.bad_size` if the size isn't 1 to 8, and otherwise with `outside_memory` if the bytes aren't all in memory. It then writes nothing. |
 | `watchpoints.set_register(edit watcher, register, value)` | Sets a general register. |
 | `watchpoints.set_pc(edit watcher, pc)` | Sets the address of the next instruction. |
+
+You can pass `poke` whatever your user typed. But `target.peek` panics on bytes outside memory, and a
+register has to be 0 to 15 and a pc at least 0, so check those first.
 
 ## Stopping only when it matters
 A watch counts each write that overlaps it and meets its condition. A counted write uses up a skip
@@ -218,6 +221,8 @@ under "Using it" (proved.stet).
 - A new watcher traps nothing, and leaves the program's memory as it was.
 - `restore` fails just when the saved memory is of another size, and then changes nothing. Otherwise
   the memory becomes the saved machine's, and the `stats` stay as they were.
+- `poke` never panics. It fails just when this page says, with that reason, and then changes nothing.
+  Otherwise the bytes that you gave get the value, and no other byte changes.
 - Neither `restore` nor `poke` changes any watch.
 
 **Registers and traps**
@@ -229,10 +234,10 @@ under "Using it" (proved.stet).
   those that held registers or had such a trap. The scores follow planner.stet's formula.
 
 Where the proofs stop:
-- They show when a call is refused, but which reason it gives is only tested.
-- They don't show that a call ends, or that it never panics. Indexes and sums that the compiler can't
-  prove safe are checked at run time. But it is proved that working out a page's score never
-  overflows or divides by zero, however many traps come in however few steps.
+- They show when a call is refused, but except for `poke`, which reason it gives is only tested.
+- They don't show that a call ends, or that one other than `poke` never panics. Indexes and sums that
+  the compiler can't prove safe are checked at run time. But it is proved that working out a page's
+  score never overflows or divides by zero, however many traps come in however few steps.
 - For your own Target, they hold only if it sets `is_proved` and proves the claims in hardware.stet.
 - They don't hold after `edit_target_bypassing_watcher`.
 

@@ -504,6 +504,8 @@ pub fn poke(edit watcher: Watcher<Machine>, start: Int, size: Int, value: u64) f
     }
   }
 
+  if size < 1 or size > hardware.word_size { fail :bad_size }
+  if start < 0 or start > watcher.target.memory.size - size { fail :outside_memory }
   watcher.target.poke(Range { start, end: start + size }, value)
 }
 
