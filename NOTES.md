@@ -58,5 +58,8 @@
 - When a watch is removed or switched off, its pages get the idle registers from its ends inward. So
   a move can tell what removing it would give, without visiting the bytes that it keeps.
 - No page is trapped while there are enough idle registers to cover it.
+- A page that's still busy after losing its registers keeps them longer the next time, unless it's
+  over twice as busy as when it last trapped. That's a new burst, and it starts again with a short
+  stay.
 - A tie in score never moves the registers. But a holder's score fades, so equally busy pages take
   turns with them.

@@ -149,7 +149,8 @@ replaces it, hits can be lost without warning. The package's Machine never needs
 - After each round of needless traps, the registers go to the set of pages that fits and has lately
   caused the most of them per instruction. A page that holds registers can't be seen to go quiet, so
   its score fades, and now and then it's trapped for a round to measure it again. That happens soon
-  at first, in case it won with a short burst, and less often each time that it's still busy.
+  at first, in case it won with a short burst, and less often each time that it's still busy. If it's
+  then over twice as busy as when it last trapped, that's a new burst, and it's soon measured again.
 
 So the choice of pages is approximate. That never affects the hits. These are the needless traps of
 4,000 drawn programs of each kind, as a multiple of what the best fixed placement of the registers
@@ -265,7 +266,9 @@ These are only tested:
   fixed placement gives, and 5% in total. On 100 more, where writes may cross pages, it's 50% and
   5%. On 200 programs that alternate fast and slow loops, it's at most three times as many plus two
   rounds, and no more in total. On 100 loops with up to 32 writes to an instruction, it's 50% and
-  10%, and on 100 with up to 2,048, it's three times and 15%. Those aren't limits for every program.
+  10%, and on 100 with up to 2,048, it's three times and 15%. On 1,000 programs with short runs of
+  stores between long ones, it's three times plus two rounds. A script holds one such program, whose
+  quieter page has a fifteenth of the writes, to three times. Those aren't limits for every program.
 - That a run takes no more steps than it's given, and none after a hit. That the spans are the fewest
   possible, and that no page is trapped or register set without need. That the tree stays balanced,
   and that the `stats` count correctly.

@@ -11,7 +11,8 @@
 //
 // A short burst of writes has as high a rate as a page that's always busy. So a holder is at first
 // only believed to save as many traps a round as it was last seen to cause. That credit grows when
-// it loses its registers, and its rate then shows that they were saving more.
+// it loses its registers, and its rate then shows that they were saving more. But if it's over
+// twice as busy as when it was last seen, that's a new burst, and its credit starts again.
 
 part proofs/planner
 
@@ -48,6 +49,9 @@ type Page {
 
   // The length of the round before `heat_round` if it held registers all through that, or else 0.
   held_steps: Int = 0,
+
+  // Its needless traps per instruction, as a heat, in the last round in which it had any.
+  last_rate: Heat = 0,
 }
 
 pub type Planner {
@@ -308,28 +312,30 @@ fn Page.reheat(edit self, round: Int, steps: Int) -> Heat {
   idle_rounds = round - @heat_round
   before = if idle_rounds < 56 { Int(@heat) >> idle_rounds } else { 0 }
   proof halving_is_a_shift(@heat, idle_rounds)
+  rate = min(Int(@traps) * unit_heat / steps, max_heat)
   heat = if @traps == 0 {
     min(before - before / 8, Int(@credit) * unit_heat / steps)
   } else {
-    (before + min(Int(@traps) * unit_heat / steps, max_heat)) / 2
+    (before + rate) / 2
   }
 
   self = Page {
     need: @need,
     heat,
     heat_round: round + 1,
-    credit: @next_credit(round, steps),
+    credit: @next_credit(round, steps, rate),
     held_steps: if @traps == 0 { steps } else { 0 },
+    last_rate: if @traps == 0 { @last_rate } else { rate },
   }
 
   heat
 }
 
-fn Page.next_credit(self, round: Int, steps: Int) -> u32 {
+fn Page.next_credit(self, round: Int, steps: Int, rate: Heat) -> u32 {
   require steps > 0
 
   if @traps == 0 { return @credit }
-  if @heat_round != round { return @traps }
+  if @heat_round != round or rate > 2 * @last_rate { return @traps }
 
   // If it has just lost its registers, this is what they saved in its last round with them, going
   // by its rate now. It's doubled because rounds vary in length.

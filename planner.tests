@@ -68,11 +68,11 @@ test "a steady page beats one that's a little busier for a single round" {
   expect planner.holders == [2]
 }
 
-// Gives page 1 a round at full speed, and counts the rounds for which it then keeps the registers
-// from page 0, which is a thousand times quieter.
-fn Planner.stay_after_burst(edit self) -> Int {
+// Gives page 1 a round, by default at full speed, and counts the rounds for which it then keeps the
+// registers from page 0, which traps once in a thousand steps.
+fn Planner.stay_after_burst(edit self, steps: Int = 256) -> Int {
   for _ in 0..256 { @blame(1) }
-  @end_round(256)
+  @end_round(steps)
 
   var rounds = 0
   while @holders == [1] {
@@ -96,6 +96,11 @@ test "a page that was quiet for a round after losing them doesn't" {
     expect 1 <= planner.stay_after_burst() <= 3
     planner.play_round([])
   }
+}
+
+test "nor does one that comes back over twice as busy as it was, which is a new burst" {
+  var planner = planner_of(2)
+  for steps in [25_600, 2560, 256] { expect 1 <= planner.stay_after_burst(steps) <= 3 }
 }
 
 test "the most traps that a round can have fit in a page's heat, even in one step" {
