@@ -153,18 +153,32 @@ replaces it, hits can be lost without warning. The package's Machine never needs
   then over twice as busy as when it last trapped, that's a new burst, and it's soon measured again.
 
 So the choice of pages is approximate. That never affects the hits. These are the needless traps of
-4,000 drawn programs of each kind, as a multiple of what the best fixed placement of the registers
+5,000 drawn programs of each kind, as a multiple of what the best fixed placement of the registers
 gives. They're measurements, and another program could do worse.
 
-| Programs | In total | 99 in 100 are within | The worst seen |
+| Programs | In total | 99 in 100 are within | The worst drawn |
 |-|-:|-:|-:|
 | Steady loops | 1.05 | 1.25 | 1.6 |
-| Steady loops whose writes may cross pages, and so count against both | 1.04 | 1.3 | 1.5 |
-| Fast and slow loops in turn | 0.8 | 1.65 | 3.6 |
-| Steady loops with up to 32 writes to an instruction | 1.08 | 1.4 | 2.1 |
+| Steady loops whose writes may cross pages, and so count against both | 1.04 | 1.25 | 1.5 |
+| Fast and slow loops in turn | 0.8 | 1.6 | 2.3 |
+| Short runs of stores between long, slow ones | 1.0 | 1.8 | 2.4 |
+| Steady loops with up to 32 writes to an instruction | 1.08 | 1.4 | 2.2 |
 | Steady loops with up to 2,048 writes to an instruction | 1.1 | 2.4 | 3.6 |
 
 Where a fixed placement would have had none at all, the most seen was 512, which is two rounds.
+
+**The worst that's been seen is 20 times the best,** in a search for bad programs. That one has three
+pages, which need 3, 2 and 2 registers. It keeps making 260 quick stores to the first and 256 to the
+second, and then 20,000 slow ones to the first and 579 to the third. The search also found 11.5 times
+with just two pages, and 8.5 times in loops that never change their pace.
+
+**If a program does badly, another round size may help.** Give it to `Watcher.new`. Each of those
+three has a run of stores that lasts just one round, and with rounds of 64 or 1,024 traps, none has
+over 2.2 times the best.
+
+**A program that fills a few pages in turn can gain nothing from the registers,** since they reach
+each page just as it leaves. With 8 pages that each need one register and get 256 stores in turn,
+over 99 in 100 stores trap.
 
 ## Speed
 These are from bench/, on one core. Each time is for a store and five other emulated instructions,

@@ -1,4 +1,6 @@
 # Reviews
+Each review describes the package at the commit that it names. Bugs 1 to 3 have since been fixed, and
+`poke` now refuses bad bytes. README.md has today's figures.
 
 ## 2027-01-07, at af16a78
 There are two bugs, both in `move_watch`. One costs time and the other needless traps. I found no
