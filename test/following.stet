@@ -1,21 +1,11 @@
 // Times a watch that follows a large buffer as it grows, shrinks and slides, a little at a time.
 
 import watchpoints { WatchId, Watcher }
-import watchpoints/machine { Instruction, Machine, Operand }
+import watchpoints/machine { Machine }
+import ../tests/support/programs { storing }
 
 const memory_size = 64 << 20
 const pages = memory_size / 4096
-
-// Makes a watcher for a program that stores the byte 7 at each of these addresses.
-fn storing(addresses: [Int]) -> Watcher<Machine> {
-  var program: List<Instruction> = [:set(1, 7)]
-  for at in addresses {
-    program.push(:store(Operand { width: :one, base: 0, offset: i32(at) }, 1))
-  }
-
-  program.push(:halt)
-  Watcher.new(Machine.new(program, memory_size))
-}
 
 // Moves a watch to each start and size in turn, and gives up as soon as that has taken too long.
 fn follow(edit watcher: Watcher<Machine>, id: WatchId, moves: [(Int, Int)], limit: Duration) {
@@ -43,7 +33,7 @@ fn hit_addresses(edit watcher: Watcher<Machine>) -> List<Int> {
 }
 
 fn grow_and_shrink() {
-  var watcher = storing([memory_size - 1])
+  var watcher = storing(:one, [(memory_size - 1, 7)], memory_size)
   id = watcher.watch(0, 4096)
   follow(edit watcher, id, List.filled_by(pages - 1, i => (0, (i + 2) * 4096)), 2s)
   if hit_addresses(edit watcher) != [memory_size - 1] { panic("the last byte isn't watched") }
@@ -55,7 +45,7 @@ fn grow_and_shrink() {
 }
 
 fn slide() {
-  var watcher = storing([7999, 8000, 33_562_431, 33_562_432])
+  var watcher = storing(:one, [(7999, 7), (8000, 7), (33_562_431, 7), (33_562_432, 7)], memory_size)
   id = watcher.watch(0, 33_554_432)
   follow(edit watcher, id, List.filled_by(1000, i => (8 * (i + 1), 33_554_432)), 1s)
   if hit_addresses(edit watcher) != [8000, 33_562_431] { panic("the wrong bytes are watched") }

@@ -1,9 +1,10 @@
 // Tests moving a watch to other bytes.
 
-import watchpoints { Hit, Stats, WatchId, WatchState, Watcher, WholeValue }
+import watchpoints { Hit, Stats, WatchId, WatchState, Watcher }
 import watchpoints/condition { Condition, Number }
 import watchpoints/machine { Machine, Operand }
-import ./stores { bytes, comparing, full_hit, storing }
+import ./support/programs { storing }
+import ./support/values { bytes, comparing, hit }
 
 const memory_size = 16_384
 
@@ -12,10 +13,10 @@ fn minus(n: u64) -> u64 { (1 << 32) - n }
 test "a moved watch has its new bytes, and those that it left don't trap" {
   var watcher = storing(:four, [(100, 1), (100, 2), (5000, 3)], memory_size)
   id = watcher.watch(100, 4)
-  expect watcher.run() == :hits([full_hit(id, 1, bytes(100, 4), 0, 1)])
+  expect watcher.run() == :hits([hit(id, 1, bytes(100, 4), (0, 1), whole: (0, 1))])
   watcher.move_watch(id, 5000, 4)
   expect watcher.range_of(id) == bytes(5000, 4)
-  expect watcher.run() == :hits([full_hit(id, 5, bytes(5000, 4), 0, 3)])
+  expect watcher.run() == :hits([hit(id, 5, bytes(5000, 4), (0, 3), whole: (0, 3))])
   expect watcher.run() == :halted
   expect watcher.state_of(id).count == 2 and watcher.stats == Stats { traps: 2 }
 }
@@ -25,8 +26,8 @@ test "a moved watch keeps its place in the order of hits" {
   (first, second) = (watcher.watch(100, 4), watcher.watch(5000, 4))
   watcher.move_watch(first, 5002, 2)
   expect watcher.run() == :hits([
-    full_hit(first, 1, bytes(5002, 2), 0, 7),
-    full_hit(second, 1, bytes(5000, 4), 0, 458_761),
+    hit(first, 1, bytes(5002, 2), (0, 7), whole: (0, 7)),
+    hit(second, 1, bytes(5000, 4), (0, 458_761), whole: (0, 458_761)),
   ])
 
   expect watcher.watch(100, 4) == WatchId(3)
@@ -49,7 +50,8 @@ test "a moved watch keeps its condition, count and skips, and judges its new byt
   watchpoints.poke(edit watcher, 5000, 4, minus(1))
   watcher.move_watch(id, 5000, 4)
   expect watcher.state_of(id) == WatchState { ..counted, range: bytes(5000, 4) }
-  expect watcher.run() == :hits([full_hit(id, 9, bytes(5000, 4), 4_294_967_294, 4_294_967_293)])
+  change: (u64, u64) = (4_294_967_294, 4_294_967_293)
+  expect watcher.run() == :hits([hit(id, 9, bytes(5000, 4), change, whole: change)])
   expect watcher.state_of(id).count == 3
 }
 
@@ -58,8 +60,8 @@ test "a watch for changes only can grow past 8 bytes, and then has no whole valu
   id = watcher.watch(64, 8)
   watcher.set_condition(id, Condition { changes_only: true })
   watcher.move_watch(id, 8180, 40)
-  hit = Hit { watch: id, instruction: 7, range: bytes(8219, 1), old_value: 0, new_value: 1 }
-  expect watcher.run() == :hits([hit]) and watcher.state_of(id).count == 1
+  expect watcher.run() == :hits([hit(id, 7, bytes(8219, 1), (0, 1))])
+  expect watcher.state_of(id).count == 1
 }
 
 test "a watch that's off moves at no cost, and going back doesn't undo that" {
@@ -72,8 +74,8 @@ test "a watch that's off moves at no cost, and going back doesn't undo that" {
 
   watcher.restore(saved)
   watcher.set_on(id, true)
-  hit = Hit { watch: id, instruction: 3, range: bytes(5000, 1), old_value: 0, new_value: 2 }
-  expect watcher.run() == :hits([hit]) and watcher.stats.traps == 1
+  expect watcher.run() == :hits([hit(id, 3, bytes(5000, 1), (0, 2))])
+  expect watcher.stats.traps == 1
 }
 
 test "a move to bytes that are empty or outside memory is refused, as is one of a removed watch" {
@@ -102,7 +104,7 @@ test "a move to a size that doesn't suit the comparison is refused, even if the 
   expect watcher.state_of(id) == state
 
   watcher.set_on(id, true)
-  expect watcher.run() == :hits([full_hit(id, 1, bytes(100, 2), 0, 1)])
+  expect watcher.run() == :hits([hit(id, 1, bytes(100, 2), (0, 1), whole: (0, 1))])
 }
 
 test "a signed comparison goes by the watch's new size" {
@@ -111,7 +113,7 @@ test "a signed comparison goes by the watch's new size" {
   watcher.set_condition(id, comparing(:less, :signed(0)))
   expect watcher.run(2) == :out_of_steps
   watcher.move_watch(id, 100, 1)
-  expect watcher.run() == :hits([full_hit(id, 3, bytes(100, 1), 200, 201)])
+  expect watcher.run() == :hits([hit(id, 3, bytes(100, 1), (200, 201), whole: (200, 201))])
 }
 
 test "a move copies no memory, and leaves another watch the bytes that they shared" {
@@ -121,9 +123,8 @@ test "a move copies no memory, and leaves another watch the bytes that they shar
   memory = watcher.target.memory
   watcher.move_watch(moved, 104, 2)
   expect watcher.target.memory == memory
-  expect watcher.run() == :hits([full_hit(kept, 1, bytes(100, 1), 0, 1)])
-  whole = WholeValue { old_value: 0, new_value: 3 }
-  expect watcher.run() == :hits([Hit { ..full_hit(moved, 5, bytes(104, 1), 0, 3), whole }])
+  expect watcher.run() == :hits([hit(kept, 1, bytes(100, 1), (0, 1), whole: (0, 1))])
+  expect watcher.run() == :hits([hit(moved, 5, bytes(104, 1), (0, 3), whole: (0, 3))])
   expect watcher.stats == Stats { traps: 2 }
 }
 

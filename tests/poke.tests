@@ -1,7 +1,7 @@
 // Tests the debugger's own writes, whose start and size are whatever its user typed.
 
 import watchpoints { BadPoke }
-import ./stores { storing }
+import ./support/programs { storing }
 
 const all_ones = u64.max_value()
 

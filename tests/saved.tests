@@ -1,32 +1,23 @@
 // Tests taking a watcher back, or forward, to a saved machine, and changing its machine by hand.
 
-import watchpoints { Hit, Stats, Stop, WatchId, Watcher, WholeValue, WrongMemorySize }
-import watchpoints/hardware { Range }
+import watchpoints { Stats, WatchId, Watcher, WrongMemorySize }
 import watchpoints/machine { Machine, Operand }
+import ./support/programs { store_program }
+import ./support/values { bytes, hit }
 
-// Stores 42 in the four bytes at 100, and halts.
 fn storing_42(memory_size: Int = 8192) -> Machine {
-  Machine.new(
-    [:set(1, 42), :store(Operand { width: :four, base: 0, offset: 100 }, 1), :halt],
-    memory_size,
-  )
-}
-
-// That store's hit on the first watch.
-fn first_watch_sees(old_value: u64, new_value: u64) -> Stop {
-  range = Range { start: 100, end: 104 }
-  whole = WholeValue { old_value, new_value }
-  :hits([Hit { watch: WatchId(1), instruction: 1, range, old_value, new_value, whole }])
+  Machine.new(store_program(:four, [(100, 42)]), memory_size)
 }
 
 test "a watch that was added after a machine was saved is hit on that machine" {
   var watcher = Watcher.new(storing_42())
   saved = watcher.target
   expect watcher.run() == :halted
-  expect watcher.watch(100, 4) == WatchId(1)
+  id = watcher.watch(100, 4)
+  expect id == WatchId(1)
 
   watcher.restore(saved)
-  expect watcher.run() == first_watch_sees(0, 42)
+  expect watcher.run() == :hits([hit(id, 1, bytes(100, 4), (0, 42), whole: (0, 42))])
   expect watcher.run() == :halted
 }
 
@@ -55,13 +46,13 @@ test "the step count goes back with the machine, and the stats go on counting" {
 
 test "a machine of another size is refused, and one that no watcher has had isn't" {
   var watcher = Watcher.new(storing_42())
-  _ = watcher.watch(100, 4)
+  id = watcher.watch(100, 4)
   found = each(4096, 8191, 8193)
   expect watcher.restore(storing_42(found)) fails WrongMemorySize { expected: 8192, .. }
-  expect watcher.run() == first_watch_sees(0, 42)
+  expect watcher.run() == :hits([hit(id, 1, bytes(100, 4), (0, 42), whole: (0, 42))])
 
   watcher.restore(storing_42())
-  expect watcher.run() == first_watch_sees(0, 42)
+  expect watcher.run() == :hits([hit(id, 1, bytes(100, 4), (0, 42), whole: (0, 42))])
   expect "{WrongMemorySize { expected: 8192, found }}"
     == "the saved machine has {found} bytes of memory, and not 8192"
 }
@@ -73,11 +64,11 @@ test "a machine from another watcher brings its program, but not its traps" {
   expect other.run(1) == :out_of_steps
 
   var watcher = Watcher.new(Machine.new([:halt], 8192))
-  _ = watcher.watch(100, 4)
+  id = watcher.watch(100, 4)
   watcher.restore(other.target)
-  expect watcher.target.watch_registers == [Range { start: 100, end: 104 }, none, none, none]
+  expect watcher.target.watch_registers == [bytes(100, 4), none, none, none]
   expect not watcher.target.is_page_trapped(1)
-  expect watcher.run(1) == first_watch_sees(0, 42)
+  expect watcher.run(1) == :hits([hit(id, 1, bytes(100, 4), (0, 42), whole: (0, 42))])
 }
 
 test "going forward over a watched write isn't a hit" {
@@ -92,11 +83,11 @@ test "going forward over a watched write isn't a hit" {
 
 test "memory, a general register and pc can be set between runs" {
   var watcher = Watcher.new(storing_42())
-  _ = watcher.watch(100, 4)
-  expect watcher.run() == first_watch_sees(0, 42)
+  id = watcher.watch(100, 4)
+  expect watcher.run() == :hits([hit(id, 1, bytes(100, 4), (0, 42), whole: (0, 42))])
 
   watchpoints.poke(edit watcher, 100, 4, 5)
   watchpoints.set_register(edit watcher, 1, 9)
   watchpoints.set_pc(edit watcher, 1)
-  expect watcher.run() == first_watch_sees(5, 9)
+  expect watcher.run() == :hits([hit(id, 1, bytes(100, 4), (5, 9), whole: (5, 9))])
 }

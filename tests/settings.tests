@@ -1,16 +1,10 @@
 // Tests a watch's count and settings.
 
-import watchpoints { Hit, Refusal, Stats, Stop, WatchId, WatchState, Watcher, WholeValue }
+import watchpoints { Refusal, Stats, WatchId, WatchState, Watcher }
 import watchpoints/condition { Condition, Number, Relation }
-import watchpoints/hardware { Range }
 import watchpoints/machine { Instruction, Machine, Operand }
-import ./stores { bytes, comparing, full_hit, storing }
-
-// The hit of a write that takes one byte of a watch from 0 to `value`.
-fn byte_hit(watch: WatchId, instruction: Int, at: Int, value: u64, wholes: (u64, u64)) -> Hit {
-  whole = WholeValue { old_value: wholes.0, new_value: wholes.1 }
-  Hit { watch, instruction, range: bytes(at, 1), old_value: 0, new_value: value, whole }
-}
+import ./support/programs { storing }
+import ./support/values { bytes, comparing, hit }
 
 test "a new watch has no settings, and counts each write that overlaps it" {
   var watcher = storing(:four, [(96, 1), (97, 1), (103, 0), (104, 1)])
@@ -32,7 +26,7 @@ test "a count of skipped writes finds the last write, after going back" {
   watcher.restore(saved)
   expect watcher.state_of(id) == counted
   watcher.set_skips(id, 999)
-  expect watcher.run() == :hits([full_hit(id, 1999, bytes(64, 8), 999, 1000)])
+  expect watcher.run() == :hits([hit(id, 1999, bytes(64, 8), (999, 1000), whole: (999, 1000))])
   expect watcher.state_of(id) == WatchState { range: bytes(64, 8), skips: 0, count: 2000 }
 }
 
@@ -49,7 +43,7 @@ test "a run that skips a write on its last step goes no further" {
   id = watcher.watch(64, 1)
   watcher.set_skips(id, 1)
   expect watcher.run(2) == :out_of_steps and watcher.target.step_count() == 2
-  expect watcher.run(2) == :hits([full_hit(id, 3, bytes(64, 1), 1, 2)])
+  expect watcher.run(2) == :hits([hit(id, 3, bytes(64, 1), (1, 2), whole: (1, 2))])
 }
 
 test "a negative number of skips is refused, and leaves those that were left" {
@@ -67,17 +61,7 @@ test "changes only looks at just the watch's bytes, at any size" {
   watchpoints.set_register(edit watcher, 1, 5)
   id = watcher.watch(64, 40)
   watcher.set_condition(id, Condition { changes_only: true })
-  expect watcher.run() == :hits([
-    Hit {
-      watch: id,
-      instruction: 1,
-      range: bytes(100, 4),
-      old_value: 0,
-      new_value: 5,
-      whole: none,
-    },
-  ])
-
+  expect watcher.run() == :hits([hit(id, 1, bytes(100, 4), (0, 5))])
   expect watcher.run(3000) == :out_of_steps and watcher.target.step_count() == 3002
   expect watcher.state_of(id).count == 1
   expect watcher.stats == Stats { traps: 1001, needless_traps: 0 }
@@ -88,7 +72,7 @@ test "a comparison is of the whole value, and not of the bytes that were written
   watchpoints.poke(edit watcher, 64, 4, 1000)
   id = watcher.watch(64, 4)
   watcher.set_condition(id, comparing(:greater, :unsigned(1_000_000)))
-  expect watcher.run() == :hits([byte_hit(id, 3, 67, 1, (1023, 16_778_239))])
+  expect watcher.run() == :hits([hit(id, 3, bytes(67, 1), (0, 1), whole: (1023, 16_778_239))])
   expect watcher.run() == :halted
 }
 
@@ -97,10 +81,10 @@ test "two watches on the same bytes can read them as signed and as unsigned" {
   (first, second) = (watcher.watch(4095, 3), watcher.watch(4095, 3))
   watcher.set_condition(first, comparing(:less, :signed(0)))
   watcher.set_condition(second, comparing(:greater, :unsigned(100)))
-  expect watcher.run() == :hits([byte_hit(second, 1, 4095, 200, (0, 200))])
+  expect watcher.run() == :hits([hit(second, 1, bytes(4095, 1), (0, 200), whole: (0, 200))])
   expect watcher.run() == :hits([
-    byte_hit(first, 3, 4097, 128, (200, 8_388_808)),
-    byte_hit(second, 3, 4097, 128, (200, 8_388_808)),
+    hit(first, 3, bytes(4097, 1), (0, 128), whole: (200, 8_388_808)),
+    hit(second, 3, bytes(4097, 1), (0, 128), whole: (200, 8_388_808)),
   ])
 
   expect (watcher.state_of(first).count, watcher.state_of(second).count) == (1, 2)
@@ -111,9 +95,9 @@ test "a write has to meet both parts to use a skip, and a poke is never counted"
   id = watcher.watch(100, 4)
   watcher.set_condition(id, Condition { ..comparing(:equal, :unsigned(7)), changes_only: true })
   watcher.set_skips(id, 1)
-  expect watcher.run() == :hits([full_hit(id, 7, bytes(100, 4), 3, 7)])
+  expect watcher.run() == :hits([hit(id, 7, bytes(100, 4), (3, 7), whole: (3, 7))])
   watchpoints.poke(edit watcher, 100, 4, 0)
-  expect watcher.run() == :hits([full_hit(id, 9, bytes(100, 4), 0, 7)])
+  expect watcher.run() == :hits([hit(id, 9, bytes(100, 4), (0, 7), whole: (0, 7))])
   expect watcher.run() == :halted and watcher.state_of(id).count == 3
 }
 
@@ -126,7 +110,7 @@ test "setting or clearing a condition leaves the count and the skips alone" {
   expect watcher.run(2) == :out_of_steps
   watcher.set_condition(id, Condition {})
   expect watcher.state_of(id) == WatchState { range: bytes(64, 1), skips: 1, count: 1 }
-  expect watcher.run() == :hits([full_hit(id, 7, bytes(64, 1), 0, 0)])
+  expect watcher.run() == :hits([hit(id, 7, bytes(64, 1), (0, 0), whole: (0, 0))])
 }
 
 test "a comparison that doesn't suit the watch is refused, and leaves the earlier condition" {
@@ -158,13 +142,13 @@ test "a watch that's off causes no traps, and keeps its place in the order of hi
   (large, small) = (watcher.watch(64, 40), watcher.watch(100, 4))
   watcher.set_on(large, false)
   watcher.set_on(large, false)
-  expect watcher.run() == :hits([full_hit(small, 5, bytes(100, 4), 0, 1)])
+  expect watcher.run() == :hits([hit(small, 5, bytes(100, 4), (0, 1), whole: (0, 1))])
   expect watcher.stats.traps == 1 and not watcher.state_of(large).is_on
 
   watcher.set_on(large, true)
   expect watcher.run() == :hits([
-    Hit { watch: large, instruction: 7, range: bytes(100, 4), old_value: 1, new_value: 2 },
-    full_hit(small, 7, bytes(100, 4), 1, 2),
+    hit(large, 7, bytes(100, 4), (1, 2)),
+    hit(small, 7, bytes(100, 4), (1, 2), whole: (1, 2)),
   ])
 
   expect (watcher.state_of(large).count, watcher.state_of(small).count) == (1, 2)
@@ -186,7 +170,7 @@ test "a watch that's off can be changed, uses no skips, and stays off after goin
 
   watcher.restore(saved)
   watcher.set_on(id, true)
-  expect watcher.run() == :hits([full_hit(id, 5, bytes(64, 1), 1, 2)])
+  expect watcher.run() == :hits([hit(id, 5, bytes(64, 1), (1, 2), whole: (1, 2))])
 }
 
 test "removing a watch that's off leaves another on the same bytes" {
@@ -194,7 +178,7 @@ test "removing a watch that's off leaves another on the same bytes" {
   (removed, kept) = (watcher.watch(64, 1), watcher.watch(64, 1))
   watcher.set_on(removed, false)
   expect watcher.unwatch(removed) and watcher.range_of(removed) is none
-  expect watcher.run() == :hits([full_hit(kept, 1, bytes(64, 1), 0, 1)])
+  expect watcher.run() == :hits([hit(kept, 1, bytes(64, 1), (0, 1), whole: (0, 1))])
 }
 
 test "a trap on the bytes of a watch that's off is needless" {

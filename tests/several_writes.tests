@@ -1,25 +1,20 @@
 // Tests the watcher on an emulator whose instructions make several writes.
 
 import random
-import watchpoints { Hit, Stop, WatchId, Watcher, WholeValue }
+import watchpoints { Hit, Stop, WatchId, Watcher }
 import watchpoints/condition { Comparison, Condition }
 import watchpoints/hardware { Range }
 import ./blocks { Blocks, Store, fill }
 import ./drawn_settings { change_a_setting, expect_same_states, move_a_watch }
 import ./plain { Model, Watch }
-
-// The hit of a fill that writes 7 over the 0 in this byte.
-fn filled(watch: WatchId, instruction: Int, start: Int, whole: WholeValue? = none) -> Stop {
-  range = Range { start, end: start + 1 }
-  :hits([Hit { watch, instruction, range, old_value: 0, new_value: 7, whole }])
-}
+import ./support/values { bytes, hit }
 
 test "a run stops after each watched write of a long fill, and the next goes on from there" {
   var watcher = Watcher.new(Blocks.new([fill(0, 1002)]), each(1, 256))
   id = watcher.watch(1000, 40)
-  expect watcher.run() == filled(id, 0, 1000)
+  expect watcher.run() == :hits([hit(id, 0, bytes(1000, 1), (0, 7))])
   expect watcher.target.step_count() == 0 and watcher.target.memory[1001] == 0
-  expect watcher.run() == filled(id, 0, 1001)
+  expect watcher.run() == :hits([hit(id, 0, bytes(1001, 1), (0, 7))])
   expect watcher.run() == :halted
 }
 
@@ -27,9 +22,8 @@ test "instructions of 16 writes each earn their page a register" {
   var watcher = Watcher.new(Blocks.new(List.filled_by(63, i => fill(16 * i, 16))), 256)
   _ = watcher.watch(4096, 32)
   expect watcher.watch(1000, 2) == WatchId(2)
-  expect watcher.run() == filled(WatchId(2), 62, 1000, WholeValue { old_value: 0, new_value: 7 })
-  expect watcher.run()
-    == filled(WatchId(2), 62, 1001, WholeValue { old_value: 7, new_value: 0x707 })
+  expect watcher.run() == :hits([hit(WatchId(2), 62, bytes(1000, 1), (0, 7), whole: (0, 7))])
+  expect watcher.run() == :hits([hit(WatchId(2), 62, bytes(1001, 1), (0, 7), whole: (7, 0x707))])
   expect watcher.run() == :halted
   expect watcher.target.spans.has(Range { start: 1000, end: 1002 })
   expect watcher.stats.needless_traps < 1000
@@ -42,8 +36,8 @@ test "each write of an instruction is judged on memory as it is then" {
   is_not_7 = Comparison { ..is_7, relation: :not_equal }
   watcher.set_condition(first, Condition { comparison: is_7 })
   watcher.set_condition(second, Condition { comparison: is_not_7 })
-  expect watcher.run() == filled(first, 0, 1000, WholeValue { old_value: 0, new_value: 7 })
-  expect watcher.run() == filled(second, 0, 1001, WholeValue { old_value: 7, new_value: 1799 })
+  expect watcher.run() == :hits([hit(first, 0, bytes(1000, 1), (0, 7), whole: (0, 7))])
+  expect watcher.run() == :hits([hit(second, 0, bytes(1001, 1), (0, 7), whole: (7, 1799))])
   expect watcher.run() == :halted
 }
 
