@@ -1,3 +1,4 @@
+import ./machine { Operand }
 import ./tests/support/programs { storing }
 import ./tests/support/values { bytes, hit }
 
@@ -84,6 +85,34 @@ test "a write that faults isn't a hit" {
   var watcher = storing(:two, [(65_535, 1)], memory_size)
   _ = watcher.watch(65_535, 1)
   expect watcher.run() == :faulted(:bad_address(65_535))
+}
+
+test "a store that faults can be tried again at a better address" {
+  store = Operand { width: :four, base: 2 }
+  var watcher = Watcher.new(Machine.new([:store(store, 1), :halt], 100))
+  set_register(edit watcher, 1, 7)
+  set_register(edit watcher, 2, 98)
+  id = watcher.watch(96, 4)
+  for _ in 0..2 { expect watcher.run() == :faulted(:bad_address(98)) }
+  expect watcher.state_of(id).count == 0
+
+  set_register(edit watcher, 2, 96)
+  expect watcher.run() == :hits([hit(id, 0, bytes(96, 4), (0, 7), whole: (0, 7))])
+  expect watcher.run() == :halted and watcher.state_of(id).count == 1
+}
+
+test "a machine with no memory can't be watched, poked or stored to" {
+  var watcher = Watcher.new(Machine.new([:store(Operand { width: :one, base: 0 }, 0)], 0))
+  expect watcher.watch(0, 1) fails :outside_memory
+  expect poke(edit watcher, 0, 1, 0) fails :outside_memory
+  expect watcher.run() == :faulted(:bad_address(0)) and watcher.target.step_count() == 0
+}
+
+test "a run needs a step to reach a halt, though the halt is never counted as one" {
+  var watcher = Watcher.new(Machine.new([:halt], memory_size))
+  for steps in [0, -1, Int.min_value()] { expect watcher.run(steps) == :out_of_steps }
+  for _ in 0..2 { expect watcher.run(1) == :halted }
+  expect watcher.target.step_count() == 0
 }
 
 test "a run takes no more steps than it's given, and reports a hit on the last one" {

@@ -44,6 +44,17 @@ fn grow_and_shrink() {
   }
 }
 
+// A stack keeps its end, and grows toward address 0.
+fn grow_downward() {
+  var watcher = storing(:one, [(4095, 7), (4096, 7)], memory_size)
+  id = watcher.watch(memory_size - 4096, 4096)
+  sizes = List.filled_by(pages - 2, i => (i + 2) * 4096)
+  follow(edit watcher, id, sizes.map(size => (memory_size - size, size)), 2s)
+  if hit_addresses(edit watcher) != [4096] or watcher.stats.traps != 1 {
+    panic("the stack's watch starts in the wrong place")
+  }
+}
+
 fn slide() {
   var watcher = storing(:one, [(7999, 7), (8000, 7), (33_562_431, 7), (33_562_432, 7)], memory_size)
   id = watcher.watch(0, 33_554_432)
@@ -53,5 +64,6 @@ fn slide() {
 
 fn main() {
   grow_and_shrink()
+  grow_downward()
   slide()
 }

@@ -107,6 +107,21 @@ test "a move to a size that doesn't suit the comparison is refused, even if the 
   expect watcher.run() == :hits([hit(id, 1, bytes(100, 2), (0, 1), whole: (0, 1))])
 }
 
+test "a move that's wrong in several ways is refused for the first of them" {
+  var watcher = storing(:one, [], 100)
+  (id, unknown) = (watcher.watch(0, 2), WatchId(2))
+  condition = comparing(:equal, :unsigned(300))
+  watcher.set_condition(id, condition)
+  expect watcher.move_watch(unknown, -1, 0) fails :no_such_watch
+  expect watcher.move_watch(id, -1, 0) fails :empty
+  expect watcher.move_watch(id, 92, 9) fails :outside_memory
+  expect watcher.move_watch(id, 100, 1) fails :outside_memory
+  expect watcher.move_watch(id, 91, 9) fails :too_large_to_compare
+  expect watcher.move_watch(id, 99, 1) fails :number_does_not_fit
+  expect watcher.set_skips(unknown, -1) fails :no_such_watch
+  expect watcher.state_of(id) == WatchState { range: bytes(0, 2), condition }
+}
+
 test "a signed comparison goes by the watch's new size" {
   var watcher = storing(:one, [(100, 200), (100, 201)], memory_size)
   id = watcher.watch(100, 4)
@@ -126,6 +141,15 @@ test "a move copies no memory, and leaves another watch the bytes that they shar
   expect watcher.run() == :hits([hit(kept, 1, bytes(100, 1), (0, 1), whole: (0, 1))])
   expect watcher.run() == :hits([hit(moved, 5, bytes(104, 1), (0, 3), whole: (0, 3))])
   expect watcher.stats == Stats { traps: 2 }
+}
+
+test "a large watch that shrinks off a small one leaves just the small one's bytes trapping" {
+  var watcher = storing(:one, [(8192, 7), (8200, 7), (20_479, 7), (20_480, 7)], 65_536)
+  (large, small) = (watcher.watch(0, 65_536), watcher.watch(8192, 8))
+  watcher.move_watch(large, 20_480, 45_056)
+  expect watcher.run() == :hits([hit(small, 1, bytes(8192, 1), (0, 7), whole: (0, 7))])
+  expect watcher.run() == :hits([hit(large, 7, bytes(20_480, 1), (0, 7))])
+  expect watcher.run() == :halted and watcher.stats == Stats { traps: 2, needless_traps: 0 }
 }
 
 test "a move to the bytes that a watch has leaves it its register" {

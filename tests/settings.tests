@@ -67,6 +67,16 @@ test "changes only looks at just the watch's bytes, at any size" {
   expect watcher.stats == Stats { traps: 1001, needless_traps: 0 }
 }
 
+test "changes only goes by what was poked into a watch that's on two pages" {
+  var watcher = storing(:one, [(4096, 2), (4096, 9)])
+  id = watcher.watch(4095, 3)
+  watcher.set_condition(id, Condition { changes_only: true })
+  watchpoints.poke(edit watcher, 4095, 3, 0x0403_0201)
+  expect watcher.target.memory[4098] == 0
+  expect watcher.run() == :hits([hit(id, 3, bytes(4096, 1), (2, 9), whole: (197_121, 198_913))])
+  expect watcher.run() == :halted and watcher.state_of(id).count == 1
+}
+
 test "a comparison is of the whole value, and not of the bytes that were written" {
   var watcher = storing(:one, [(64, 255), (67, 1)])
   watchpoints.poke(edit watcher, 64, 4, 1000)
