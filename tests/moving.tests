@@ -2,13 +2,14 @@
 
 import watchpoints { Watcher }
 import watchpoints/machine { Instruction, Machine, Operand }
+import ./support/programs { watching_pages }
 
 // Part of a program's loop: it stores to an unwatched byte of a page, this many times.
 data Burst { page: Int, stores: Int }
 
 // Makes a program with an endless loop for each phase, and returns where each loop starts. Page n
 // gets needs[n] watches, each of one span.
-fn watcher_for(needs: [Int], phases: [List<Burst>]) -> (Watcher<Machine>, List<Size>) {
+fn looping(needs: [Int], phases: [List<Burst>]) -> (Watcher<Machine>, List<Size>) {
   var program = List<Instruction>(), starts = List<Size>()
   for phase in phases {
     start = program.size
@@ -22,12 +23,7 @@ fn watcher_for(needs: [Int], phases: [List<Burst>]) -> (Watcher<Machine>, List<S
   }
 
   // The last page has no watches, so stores to it only pass the time.
-  var watcher = Watcher.new(Machine.new(program, (needs.size + 1) * 4096))
-  for page, need in needs {
-    for i in 0..need { _ = watcher.watch(page * 4096 + 16 * i, 8) }
-  }
-
-  (watcher, starts)
+  (watching_pages(Machine.new(program, (needs.size + 1) * 4096), needs), starts)
 }
 
 fn bursts(pairs: [(Int, Int)]) -> List<Burst> {
@@ -42,7 +38,7 @@ fn pages_with_registers(watcher: Watcher<Machine>) -> List<Int> {
 }
 
 test "the registers move to the four busy pages, and the needless traps end" {
-  var watcher = watcher_for(List.filled(100, 1), [bursts([(90, 1), (70, 1), (50, 1), (30, 1)])]).0
+  var watcher = looping(List.filled(100, 1), [bursts([(90, 1), (70, 1), (50, 1), (30, 1)])]).0
   expect pages_with_registers(watcher) == [0, 1, 2, 3]
   expect watcher.run(10_000) == :out_of_steps
   expect pages_with_registers(watcher) == [30, 50, 70, 90]
@@ -50,19 +46,19 @@ test "the registers move to the four busy pages, and the needless traps end" {
 }
 
 test "two pages that need two registers each beat a busier one that needs all four" {
-  var watcher = watcher_for([4, 4, 2, 2], [bursts([(1, 6), (2, 5), (3, 5)])]).0
+  var watcher = looping([4, 4, 2, 2], [bursts([(1, 6), (2, 5), (3, 5)])]).0
   _ = watcher.run(300)
   expect pages_with_registers(watcher) == [2, 3]
 }
 
 test "a page with more spans than there are registers doesn't waste any" {
-  var watcher = watcher_for([4, 5, 4], [bursts([(1, 30), (2, 1)])]).0
+  var watcher = looping([4, 5, 4], [bursts([(1, 30), (2, 1)])]).0
   _ = watcher.run(10_000)
   expect pages_with_registers(watcher) == [2] and watcher.stats.moves == 1
 }
 
 test "the registers follow a program into its next phase" {
-  var (watcher, starts) = watcher_for([4, 4, 4], [bursts([(1, 9)]), bursts([(2, 9)])])
+  var (watcher, starts) = looping([4, 4, 4], [bursts([(1, 9)]), bursts([(2, 9)])])
   _ = watcher.run(10_000)
   expect pages_with_registers(watcher) == [1]
   watchpoints.set_pc(edit watcher, starts[1])
@@ -71,7 +67,7 @@ test "the registers follow a program into its next phase" {
 }
 
 test "a page that was once very busy doesn't keep its registers from one that's a little busy" {
-  var (watcher, starts) = watcher_for([4, 4, 4], [bursts([(1, 9)]), bursts([(2, 1), (3, 18)])])
+  var (watcher, starts) = looping([4, 4, 4], [bursts([(1, 9)]), bursts([(2, 1), (3, 18)])])
   _ = watcher.run(10_000)
   watchpoints.set_pc(edit watcher, starts[1])
   _ = watcher.run(200_000)
@@ -79,7 +75,7 @@ test "a page that was once very busy doesn't keep its registers from one that's 
 }
 
 test "a page wins the registers even if the machine is taken back many times in each round" {
-  var watcher = watcher_for([4, 4, 4], [bursts([(1, 1), (2, 8)])]).0
+  var watcher = looping([4, 4, 4], [bursts([(1, 1), (2, 8)])]).0
   saved = watcher.target
   for _ in 0..1000 {
     expect watcher.run(10) == :out_of_steps
@@ -87,13 +83,13 @@ test "a page wins the registers even if the machine is taken back many times in 
   }
 
   // It's just as if the program had gone round its loop that often.
-  var unbroken = watcher_for([4, 4, 4], [bursts([(1, 1), (2, 8)])]).0
+  var unbroken = looping([4, 4, 4], [bursts([(1, 1), (2, 8)])]).0
   expect unbroken.run(10_000) == :out_of_steps
   expect watcher.stats == unbroken.stats and pages_with_registers(watcher) == [2]
 }
 
 test "a busy page is seldom given up for a quieter one" {
-  var watcher = watcher_for([4, 4], [bursts([(0, 1), (1, 18)])]).0
+  var watcher = looping([4, 4], [bursts([(0, 1), (1, 18)])]).0
   _ = watcher.run(400_000)
 
   // With the registers always on page 1, one step in 20 would trap.
@@ -101,7 +97,7 @@ test "a busy page is seldom given up for a quieter one" {
 }
 
 test "hits don't earn a page registers, since they'd stop the program anyway" {
-  var watcher = watcher_for([4, 0, 4], [bursts([(1, 9), (2, 1)])]).0
+  var watcher = looping([4, 0, 4], [bursts([(1, 9), (2, 1)])]).0
   _ = watcher.watch(4096 + 2000, 1)
   for _ in 0..3000 { expect watcher.run() is :hits([_]) }
   expect pages_with_registers(watcher) == [2]
@@ -116,7 +112,7 @@ test "a write across two pages counts against both" {
 }
 
 test "a busy page keeps its registers when a watch fills the gaps between its others" {
-  var watcher = watcher_for([1, 1, 1, 1, 0], [bursts([(4, 1)])]).0
+  var watcher = looping([1, 1, 1, 1, 0], [bursts([(4, 1)])]).0
   for offset in [6, 14, 22, 30] { _ = watcher.watch(4 * 4096 + offset, 1) }
   _ = watcher.run(10_000)
   expect pages_with_registers(watcher) == [4]

@@ -136,76 +136,3 @@ test "they give its stops and counts as the watches' settings change" (seed: u32
 test "they still do as watches are moved, even partway through an instruction" (seed: u32) {
   compare_session(seed, has_settings: true, has_moves: true)
 }
-
-// An instruction that writes to this many unwatched bytes of a page.
-data Fill { page: Int, writes: Int }
-
-// A loop over some fills. Page n has needs[n] watches, each of one span.
-data Scene { needs: List<Int>, fills: List<Fill> }
-
-fn Scene.passes(self) -> Int { 20_000.ceil_div(@fills.sum(each => each.writes)) }
-
-// Returns the needless traps of that many passes, once the watcher has had as many to settle.
-fn Scene.actual_traps(self) -> Int {
-  program = @fills.map(each => fill(each.page * 4096 + 100, each.writes))
-  var watcher = Watcher.new(Blocks.new(program, @needs.size, 2 * @passes()))
-  for page, need in @needs {
-    for i in 0..need { _ = watcher.watch(page * 4096 + 16 * i, 8) }
-  }
-
-  expect watcher.run(@passes() * program.size) == :out_of_steps
-  while_settling = watcher.stats.needless_traps
-  expect watcher.run() == :halted
-  watcher.stats.needless_traps - while_settling
-}
-
-// Tries every fixed set of pages that fits in the registers.
-fn Scene.fewest_traps(self) -> Int {
-  var fewest = Int.max_value()
-  for set in 0..1 << @needs.size {
-    var registers = 0, traps = 0
-    for page, need in @needs {
-      writes = @fills.sum(each => if each.page == page { each.writes } else { 0 })
-      if ((set >> page) & 1) == 1 { registers += need } else { traps += writes }
-    }
-
-    if registers <= 4 { fewest = min(fewest, traps) }
-  }
-
-  fewest * @passes()
-}
-
-// An instruction has up to 2 to the power of `bits` writes.
-fn random_scene(seed: Int, bits: Int) -> Scene {
-  var rng = random.new(seed)
-  needs = List.filled_by(2 + rng.below(4), _ => 2 + rng.below(3))
-  fills = List.filled_by(2 + rng.below(8), _ => Fill {
-    page: rng.below(needs.size),
-    writes: 1 + rng.below(1 << rng.below(bits + 1)),
-  })
-
-  Scene { needs, fills }
-}
-
-// Expects each of 100 scenes, and their total, to be within these percentages of the best.
-fn expect_near_best(bits: Int, each_within: Int, total_within: Int) {
-  var total_actual = 0, total_fewest = 0
-  for seed in 0..100 {
-    scene = random_scene(seed, bits)
-    (actual, fewest) = (scene.actual_traps(), scene.fewest_traps())
-    expect 100 * actual <= (100 + each_within) * fewest
-    (total_actual, total_fewest) = (total_actual + actual, total_fewest + fewest)
-  }
-
-  expect 100 * total_actual <= (100 + total_within) * total_fewest
-}
-
-test "the registers go to the pages with the most writes, and not the most instructions" {
-  set_time_limit(120s)
-  expect_near_best(bits: 5, each_within: 50, total_within: 10)
-}
-
-test "they still do when an instruction can last for several rounds" {
-  set_time_limit(120s)
-  expect_near_best(bits: 11, each_within: 200, total_within: 15)
-}

@@ -1,10 +1,10 @@
 // Tests where the registers go when short runs of stores, at any pace, come between long slow ones.
 
 import random
-import watchpoints { Watcher }
 import watchpoints/hardware {
   Event, MemorySize, PageNumber, Range, SmallRange, Span, Target, WatchRegister, Write,
 }
+import ./support/scenes { Scene, expect_near_best, two_rounds, writes_to }
 
 const pages = 3
 const repeats = 20
@@ -57,23 +57,9 @@ fn Paced.store(edit self, count: Int) {
   if @stores_done == @current().stores { (@runs_done, @stores_done) = (@runs_done + 1, 0) }
 }
 
-// Each page needs all four registers.
-fn actual_traps(runs: [Run]) -> Int {
-  var watcher = Watcher.new(Paced { runs: copy runs })
-  for page in 0..pages { _ = watcher.watch(page * 4096, 32) }
-  expect watcher.run() == :halted
-  watcher.stats.needless_traps
-}
-
-// The best fixed placement is on the page with the most stores.
-fn fewest_traps(runs: [Run]) -> Int {
-  var stores = [0; pages]
-  for run in runs { stores[run.page] += repeats * run.stores }
-  stores.sum() - (stores.max() else panic("there are pages"))
-}
-
 // A few short runs of a round or two, on any pages, and then one or two long runs on the same page.
-fn random_runs(seed: Int) -> List<Run> {
+// Each page needs all four registers.
+fn random_scene(seed: Int) -> Scene<Paced> {
   var rng = random.new(seed), runs = List<Run>()
   busy = rng.below(pages)
   for _ in 0..2 + rng.below(4) {
@@ -85,15 +71,15 @@ fn random_runs(seed: Int) -> List<Run> {
     runs.push(Run { page: busy, stores: 2000 + rng.below(6000), pace: 64 << rng.below(6) })
   }
 
-  runs
+  Scene {
+    target: Paced { runs },
+    needs: List.filled(pages, 4),
+    writes: runs.map(run => writes_to(run.page, repeats * run.stores)),
+  }
 }
 
 test "short runs never cost over three times the best fixed placement's traps in drawn programs" {
   set_time_limit(120s)
-
-  while_settling = 2 * 256
-  for seed in 0..1000 {
-    runs = random_runs(seed)
-    expect actual_traps(runs) <= 3 * fewest_traps(runs) + while_settling
-  }
+  scenes = List.filled_by(1000, seed => random_scene(seed))
+  expect_near_best(scenes, each_within: 200, extra_traps: two_rounds)
 }
