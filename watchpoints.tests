@@ -123,44 +123,6 @@ test "a run takes no more steps than it's given, and reports a hit on the last o
   expect watcher.run(1) is :hits([_])
 }
 
-fn trapped_pages(watcher: Watcher<Machine>) -> List<Int> {
-  List.filled_by(16, page => page).filter(page => watcher.target.is_page_trapped(page))
-}
-
-test "watches that fit in the registers cause no needless traps" {
-  var watcher = storing(:one, [(0, 1), (8, 1), (4096, 1), (4104, 1)], memory_size)
-  _ = watcher.watch(1, 7)  // This takes three registers.
-  _ = watcher.watch(4100, 4)
-  expect watcher.run() == :halted and watcher.stats.traps == 0
-}
-
-test "a page is trapped if its watches don't fit, until enough registers are free" {
-  var watcher = storing(:one, [(4096, 1)], memory_size)
-  first = watcher.watch(1, 7)
-  _ = watcher.watch(4104, 16)
-  expect trapped_pages(watcher) == [1]
-  expect watcher.run() == :halted and watcher.stats.needless_traps == 1
-  watcher.unwatch(first)
-  expect trapped_pages(watcher) == []
-}
-
-test "when a large watch is removed, the pages nearest its ends get the idle registers" {
-  var watcher = storing(:one, [], memory_size)
-  large = watcher.watch(0, 16 * 4096)
-  for (page, size) in [(1, 16), (8, 8), (14, 16)] { _ = watcher.watch(page * 4096, size) }
-  watcher.unwatch(large)
-  expect trapped_pages(watcher) == [8]
-}
-
-test "a page that outgrows the registers gives them all up" {
-  var watcher = storing(:one, [], memory_size)
-  _ = watcher.watch(0, 32)
-  _ = watcher.watch(4096, 8)
-  expect trapped_pages(watcher) == [1]
-  _ = watcher.watch(100, 1)
-  expect trapped_pages(watcher) == [0]
-}
-
 test "a machine that's taken from another watcher leaves that one's traps behind" {
   var first = storing(:one, [(2000, 1), (4096, 1)], memory_size)
   _ = first.watch(0, 100)

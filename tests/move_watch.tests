@@ -1,8 +1,7 @@
-// Tests moving a watch to other bytes.
+// Tests moving a watch to other bytes. Who then gets the registers is in registers/after_a_move.
 
-import watchpoints { Hit, Stats, WatchId, WatchState, Watcher }
+import watchpoints { Hit, Stats, WatchId, WatchState }
 import watchpoints/condition { Condition, Number }
-import watchpoints/machine { Machine, Operand }
 import ./support/programs { storing }
 import ./support/values { bytes, comparing, hit }
 
@@ -150,64 +149,4 @@ test "a large watch that shrinks off a small one leaves just the small one's byt
   expect watcher.run() == :hits([hit(small, 1, bytes(8192, 1), (0, 7), whole: (0, 7))])
   expect watcher.run() == :hits([hit(large, 7, bytes(20_480, 1), (0, 7))])
   expect watcher.run() == :halted and watcher.stats == Stats { traps: 2, needless_traps: 0 }
-}
-
-test "a move to the bytes that a watch has leaves it its register" {
-  var watcher = storing(:one, [], memory_size)
-  id = watcher.watch(0, 32)
-  _ = watcher.watch(5000, 8)
-  machine = watcher.target
-  watcher.move_watch(id, 0, 32)
-  expect watcher.target.watch_registers == machine.watch_registers
-}
-
-test "a page keeps its registers when its watch moves within it, though another is waiting" {
-  var watcher = storing(:one, [(0, 1), (2000, 1)], memory_size)
-  id = watcher.watch(0, 32)
-  _ = watcher.watch(5000, 8)
-  watcher.move_watch(id, each(8, 64), 32)
-  expect watcher.run() == :halted and watcher.stats == Stats {}
-}
-
-test "a watch can bring its register to a page that has the rest" {
-  var watcher = storing(:one, [], memory_size)
-  id = watcher.watch(0, 8)
-  _ = watcher.watch(4096, 24)
-  _ = watcher.watch(8192, 8)
-  watcher.move_watch(id, 5000, 8)
-  expect not watcher.target.is_page_trapped(1) and watcher.target.is_page_trapped(2)
-}
-
-test "the page that a watch leaves gets the registers that removing it would give" {
-  var watcher = storing(:one, [(64, 1)], memory_size)
-  _ = watcher.watch(4096, 8)
-  id = watcher.watch(64, 40)
-  _ = watcher.watch(0, 24)
-  watcher.move_watch(id, each(5000, 9000), 8)
-  expect watcher.run() == :halted and watcher.stats.traps == 0
-}
-
-// Makes a watcher whose program keeps storing to an unwatched byte of page 1.
-fn busy_on_page_1() -> Watcher<Machine> {
-  store = Operand { width: :one, base: 0, offset: 6000 }
-  Watcher.new(Machine.new([:store(store, 1), :jump(0)], memory_size))
-}
-
-test "a page keeps its registers when its watch shrinks off the next page" {
-  var watcher = busy_on_page_1()
-  ids = [(4096, 24), (8184, 16), (0, 8), (9000, 8)].map(((at, size)) => watcher.watch(at, size))
-  expect watcher.run(10_000) == :out_of_steps and watcher.stats.traps == 0
-  watcher.move_watch(ids[1], 8184, 8)
-  expect watcher.run(10_000) == :out_of_steps and watcher.stats.traps == 0
-}
-
-test "a page keeps its registers when its watch slides back and forth over its edge" {
-  var watcher = busy_on_page_1()
-  _ = watcher.watch(0, 16)
-  id = watcher.watch(8184, 24)
-  expect watcher.run(10_000) == :out_of_steps and watcher.stats.traps == 0
-  for move in 0..=200 {
-    watcher.move_watch(id, if move % 2 == 0 { 8176 } else { 8184 }, 24)
-    expect watcher.run(10_000) == :out_of_steps and watcher.stats.traps == 0
-  }
 }

@@ -4,9 +4,9 @@ import random
 import watchpoints { Hit, Stop, WatchId, Watcher }
 import watchpoints/condition { Comparison, Condition }
 import watchpoints/hardware { Range }
-import ./blocks { Blocks, Store, fill }
-import ./drawn_settings { change_a_setting, expect_same_states, move_a_watch }
-import ./plain { Model, Watch }
+import ./support/blocks { Blocks, Store, fill }
+import ./support/drawn_settings { change_a_setting, expect_same_states, move_a_watch }
+import ./support/model { Model, Watch }
 import ./support/values { bytes, hit }
 
 test "a run stops after each watched write of a long fill, and the next goes on from there" {

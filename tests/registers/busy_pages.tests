@@ -1,8 +1,10 @@
-// Tests that the registers end up where they save the most traps.
+// Tests that the registers end up where they save the most traps, and that this changes no hit.
 
+import random
 import watchpoints { Watcher }
 import watchpoints/machine { Instruction, Machine, Operand }
-import ./support/programs { watching_pages }
+import ../support/drawn_programs { random_machine, random_range }
+import ../support/programs { watching_pages }
 
 // Part of a program's loop: it stores to an unwatched byte of a page, this many times.
 data Burst { page: Int, stores: Int }
@@ -122,4 +124,23 @@ test "a busy page keeps its registers when a watch fills the gaps between its ot
   expect pages_with_registers(watcher) == [4]
   watcher.unwatch(id)
   expect pages_with_registers(watcher) == [4]
+}
+
+test "reassigning registers never changes the list of hits" {
+  var total_moves = 0
+  for seed in 0..20 {
+    var rng = random.new(seed)
+    machine = random_machine(edit rng)
+    var restless = Watcher.new(machine, 1), settled = Watcher.new(machine, 0xffff_ffff)
+    for _ in 0..10 {
+      (start, size) = random_range(edit rng)
+      expect restless.watch(start, size) == settled.watch(start, size)
+    }
+
+    for _ in 0..100 { expect restless.run(50) == settled.run(50) }
+    expect settled.stats.moves == 0
+    total_moves += restless.stats.moves
+  }
+
+  expect total_moves > 1000
 }

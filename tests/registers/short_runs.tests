@@ -4,7 +4,7 @@ import random
 import watchpoints/hardware {
   Event, MemorySize, PageNumber, Range, SmallRange, Span, Target, WatchRegister, Write,
 }
-import ./support/scenes { Scene, expect_near_best, two_rounds, writes_to }
+import ../support/scenes { Scene, expect_near_best, two_rounds, writes_to }
 
 const pages = 3
 const repeats = 20

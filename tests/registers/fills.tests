@@ -1,8 +1,8 @@
 // Tests where the registers go in loops whose instructions each make several writes.
 
 import random
-import ./blocks { Blocks, fill }
-import ./support/scenes { Scene, expect_near_best, writes_to }
+import ../support/blocks { Blocks, fill }
+import ../support/scenes { Scene, expect_near_best, writes_to }
 
 // An instruction that writes to this many unwatched bytes of a page.
 data Fill { page: Int, writes: Int }

@@ -2,7 +2,7 @@
 
 import random
 import watchpoints/machine { Instruction, Machine, Operand }
-import ./support/scenes { Scene, Writes, expect_near_best }
+import ../support/scenes { Scene, Writes, expect_near_best }
 
 // A store to unwatched bytes, which is either within a page or across two.
 data Store { first_page: Int, last_page: Int }

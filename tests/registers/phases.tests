@@ -2,8 +2,8 @@
 
 import random
 import watchpoints/machine { Machine }
-import ./support/programs { Phase, phased_program }
-import ./support/scenes { Scene, expect_near_best, two_rounds, writes_to }
+import ../support/programs { Phase, phased_program }
+import ../support/scenes { Scene, expect_near_best, two_rounds, writes_to }
 
 const repeats = 10
 

@@ -4,7 +4,7 @@ import random
 import watchpoints { Watcher }
 import watchpoints/condition { Comparison, Condition, Relation }
 import watchpoints/hardware { Target }
-import ./plain { Model, Watch }
+import ./model { Model, Watch }
 
 // Changes one setting of one watch, in both versions.
 pub fn change_a_setting<T: Target + Owned>(
