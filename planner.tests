@@ -90,7 +90,7 @@ test "a page that's still busy after losing its registers keeps them longer the 
   expect 1 <= stays[0] <= 3 and stays[0] < stays[1] < stays[2]
 }
 
-test "a page that was quiet for a round after losing them doesn't" {
+test "a page that's quiet for a round after losing its registers gets a short stay the next time" {
   var planner = planner_of(2)
   for _ in 0..3 {
     expect 1 <= planner.stay_after_burst() <= 3
@@ -98,7 +98,7 @@ test "a page that was quiet for a round after losing them doesn't" {
   }
 }
 
-test "nor does one that comes back over twice as busy as it was, which is a new burst" {
+test "a page that comes back over twice as busy is a new burst, and gets a short stay" {
   var planner = planner_of(2)
   for steps in [25_600, 2560, 256] { expect 1 <= planner.stay_after_burst(steps) <= 3 }
 }

@@ -110,19 +110,19 @@ fn compare_session(
   stops
 }
 
-test "the watcher stops just where the plain version does, as watches come and go" (seed: u32) {
+test "the watcher stops just where the model does, as watches come and go" (seed: u32) {
   var rng = random.new(seed)
   machine = random_machine(edit rng)
   _ = compare_session(edit rng, machine)
 }
 
-test "they also agree on programs that load, compute addresses, halt and fault" (seed: u32) {
+test "the watcher and the model agree on programs that load, branch, halt and fault" (seed: u32) {
   var rng = random.new(seed)
   machine = computing_machine(edit rng)
   _ = compare_session(edit rng, machine)
 }
 
-test "those programs stop in every way, and often for hits" {
+test "the drawn programs that compute stop in every way, and often for hits" {
   var stops = List<Stop>()
   for seed in 0..20 {
     var rng = random.new(seed)
@@ -137,13 +137,13 @@ test "those programs stop in every way, and often for hits" {
   expect stops.any(stop => stop is :faulted(:no_instruction(_)))
 }
 
-test "the two versions agree on hits and counts as settings change" (seed: u32) {
+test "the watcher and the model agree on hits and counts as settings change" (seed: u32) {
   var rng = random.new(seed)
   machine = if rng.chance(0.5) { random_machine(edit rng) } else { computing_machine(edit rng) }
   _ = compare_session(edit rng, machine, has_settings: true)
 }
 
-test "the two versions agree as watches are moved, and on which moves are refused" (seed: u32) {
+test "the watcher and the model agree on moves, and on which are refused" (seed: u32) {
   var rng = random.new(seed)
   machine = if rng.chance(0.5) { random_machine(edit rng) } else { computing_machine(edit rng) }
   _ = compare_session(edit rng, machine, has_settings: true, has_moves: true)

@@ -41,7 +41,7 @@ test "each write of an instruction is judged on memory as it is then" {
   expect watcher.run() == :halted
 }
 
-// A plain version of Blocks and its watcher, which leaves each store to the other plain version.
+// A plain model of Blocks and its watcher, which leaves each store to Model.
 data Plain { program: List<List<Store>>, passes: Int, model: Model, written: Int = 0 }
 
 fn Plain.run(edit self, max_steps: Int) -> Stop {
@@ -125,14 +125,16 @@ fn compare_session(seed: u32, has_settings: Bool, has_moves: Bool = false) {
   }
 }
 
-test "any number of writes and any round size give the plain version's stops" (seed: u32) {
+test "any number of writes and any round size give the model's stops" (seed: u32) {
   compare_session(seed, has_settings: false)
 }
 
-test "they give its stops and counts as the watches' settings change" (seed: u32) {
+test "instructions of many writes give the model's stops and counts as settings change" (
+  seed: u32,
+) {
   compare_session(seed, has_settings: true)
 }
 
-test "they still do as watches are moved, even partway through an instruction" (seed: u32) {
+test "a watch that's moved partway through an instruction gives the model's stops" (seed: u32) {
   compare_session(seed, has_settings: true, has_moves: true)
 }

@@ -122,7 +122,7 @@ fn near_an_edge(edit rng: random.Rng, pages: Int) -> Int {
   (1 + rng.below(pages - 1)) * 4096 + 8 * (rng.below(7) - 3)
 }
 
-test "so is one whose ends are near the edges of pages, however many pages it keeps" (seed: u32) {
+test "a move near the edges of pages is fair to them, however many pages it keeps" (seed: u32) {
   var rng = random.new(seed)
   pages = 2 + rng.below(2 << rng.below(5))
   var watcher = Watcher.new(Machine.new([], pages * 4096))

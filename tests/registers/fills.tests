@@ -38,7 +38,7 @@ test "the registers go to the pages with the most writes, and not the most instr
   expect_near_best(scenes, each_within: 50, total_within: 10)
 }
 
-test "they still do when an instruction can last for several rounds" {
+test "the registers go to the pages with the most writes when an instruction lasts several rounds" {
   set_time_limit(120s)
   scenes = List.filled_by(100, seed => random_scene(seed, bits: 11))
   expect_near_best(scenes, each_within: 200, total_within: 15)

@@ -56,7 +56,7 @@ test "a page's next burst isn't taken as a sign that it was busy all along" {
   expect scene.actual_traps() <= 3 * scene.fewest_traps()
 }
 
-test "nor is taking turns with an equally busy page during a burst" {
+test "taking turns with another page in a burst isn't taken as a sign of being busy all along" {
   burst = Phase { pages: [0, 1], passes: 1416, pause: 8 }
   steady = Phase { pages: [0], passes: 10_304, pause: 128 }
   scene = in_phases([3, 2], [steady, burst])

@@ -45,7 +45,7 @@ fn random_scene(seed: Int, crossing_chance: F64) -> Scene<Machine> {
   steady_loop(needs, stores)
 }
 
-test "drawn programs have nearly as few needless traps as the best placement gives" {
+test "drawn loops have nearly as few needless traps as the best placement gives" {
   scenes = List.filled_by(100, seed => random_scene(seed, crossing_chance: 0.0))
   expect_near_best(scenes, each_within: 25, total_within: 5)
 }
@@ -57,7 +57,7 @@ test "a write within a page counts no more than one that reaches into it" {
   expect 100 * scene.actual_traps() <= 125 * scene.fewest_traps()
 }
 
-test "so do drawn programs whose writes cross from page to page" {
+test "drawn loops whose writes cross pages have nearly as few needless traps as the best placement" {
   // Such a write counts against both pages, so a pair of them can look busier than it is. The
   // worst of these scenes, seed 76, is 48% over for that reason.
   scenes = List.filled_by(100, seed => random_scene(seed, crossing_chance: 0.3))

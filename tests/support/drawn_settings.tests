@@ -1,4 +1,4 @@
-// Draws watches' settings and moves, for the sessions that compare a watcher with the plain one.
+// Draws watches' settings and moves, for the sessions that compare a watcher with the model.
 
 import random
 import watchpoints { Watcher }

@@ -1,4 +1,4 @@
-// A plain version of the machine and the watcher together, which shares no code with them. It has
+// A plain model of the machine and the watcher together, which shares no code with them. It has
 // no traps. It takes one step at a time, and checks every byte of each store against every watch.
 
 import watchpoints { Hit, Stop, WatchId, WholeValue }
