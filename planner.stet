@@ -24,13 +24,21 @@ const unit_heat = 1 << 30
 
 // An instruction may make any number of writes, but a bid has to fit in a Size. So pages that trap
 // over 33 million times in each instruction are all equally hot.
-const max_heat = 1 << 55
+const max_heat_log2 = 55
+const max_heat = 1 << max_heat_log2
+
+// A quiet page's heat halves in each round, so even the hottest has none left after this many.
+const rounds_to_go_cold = max_heat_log2 + 1
 
 type Heat = Int where 0 <= it <= max_heat
 
 // The most that a page's credit is multiplied by at a time. With less, a steady page is trapped
 // more often. With more, a burst keeps its registers longer.
 const credit_growth = 4
+
+// A page that's over this many times as busy as when it last trapped is in a new burst. A steady
+// page's rate varies from round to round too, so a smaller rise doesn't count.
+const burst_ratio = 2
 
 type Page {
   // The page's number of spans if the registers could cover them, and otherwise 0.
@@ -309,8 +317,9 @@ fn Page.reheat(edit self, round: Int, steps: Int) -> Heat {
   claim result == (old self).next_heat(round, steps)
   claim @need == old @need, @traps == 0, @heat == result, @heat_round == round + 1
 
+  // A shift does all of the halvings at once, but it can't be by as many bits as an Int has.
   idle_rounds = round - @heat_round
-  before = if idle_rounds < 56 { Int(@heat) >> idle_rounds } else { 0 }
+  before = if idle_rounds < rounds_to_go_cold { Int(@heat) >> idle_rounds } else { 0 }
   proof halving_is_a_shift(@heat, idle_rounds)
   rate = min(Int(@traps) * unit_heat / steps, max_heat)
   heat = if @traps == 0 {
@@ -331,11 +340,20 @@ fn Page.reheat(edit self, round: Int, steps: Int) -> Heat {
   heat
 }
 
+// Returns a page's credit for the next round, given its rate in this one. Credit starts at the
+// traps that the page has just caused, and only grows on evidence that it was busy while it held
+// registers.
 fn Page.next_credit(self, round: Int, steps: Int, rate: Heat) -> u32 {
   require steps > 0
 
+  // A holder that didn't trap has shown nothing new.
   if @traps == 0 { return @credit }
-  if @heat_round != round or rate > 2 * @last_rate { return @traps }
+
+  // It neither held registers nor trapped in the last round, so what it earned before is stale.
+  if @heat_round != round { return @traps }
+
+  // A new burst's rate says nothing of how busy the page was while it held registers.
+  if rate > burst_ratio * @last_rate { return @traps }
 
   // If it has just lost its registers, this is what they saved in its last round with them, going
   // by its rate now. It's doubled because rounds vary in length.

@@ -24,7 +24,7 @@ spec fn halved(heat: Heat, times: Int) -> Int {
 
 proof fn halving_is_a_shift(heat: Heat, times: Int) {
   require times >= 0
-  claim halved(heat, times) == if times < 56 { Int(heat) >> times } else { 0 }
+  claim halved(heat, times) == if times < rounds_to_go_cold { Int(heat) >> times } else { 0 }
 
   if times > 0 { halving_is_a_shift(heat, times - 1) }
 }
