@@ -6,13 +6,14 @@
 
 pub module
 
-part by_hand, proofs/watchpoints
+part judging, rounds, traps, by_hand, claim_terms, proofs/watchpoints
 
 import ./condition { Condition, WholeSize }
 import ./coverage { Coverage }
 import ./hardware {
   Fault, MemorySize, PageNumber, Range, SmallRange, Span, Target, Write, page_size,
 }
+import ./little_endian { bytes_of, is_part, is_spliced, with_bytes }
 import ./machine { Machine, Register }
 import ./planner { Planner }
 import ./range_tree { Entry, RangeTree }
@@ -154,39 +155,6 @@ pub type Watcher<T: Target + Owned> {
     if (old self).is_armed() { @is_armed() }
   }
 
-// What state_of returns, or none where it fails.
-pub spec fn Watcher.state(self, id: WatchId) -> WatchState? { @states.get(id) }
-
-// Whether all the watches but this one are as they were.
-pub spec fn Watcher.has_only_changed(self, id: WatchId, before: Watcher<T>) -> Bool {
-  every other: WatchId { other == id or @state(other) == before.state(other) }
-}
-
-// Whether any watch that reports every write has this byte.
-pub spec fn Watcher.watches_plainly(self, address: Int) -> Bool {
-  any id: WatchId {
-    @state(id) is some(state) and state.is_plain() and state.range.has(address)
-  }
-}
-
-// Whether any watch that's on has this byte.
-pub spec fn Watcher.watches(self, address: Int) -> Bool {
-  any id: WatchId {
-    @state(id) is some(state) and state.is_on and state.range.has(address)
-  }
-}
-
-// Whether every watched byte is in a register's span or on a trapped page. This can't be a claim on
-// the type, since edit_target_bypassing_watcher can break it.
-pub spec fn Watcher.is_armed(self) -> Bool { T.is_proved and @is_bitmap_right() and @is_trapping() }
-
-pub proof fn armed_means_trapped<T: Target + Owned>(watcher: Watcher<T>, address: Int) {
-  require watcher.is_armed(), watcher.watches(address)
-  claim watcher.target.traps_byte(address)
-
-  tree_has_the_watches(watcher)
-}
-
 // Takes over a machine's watch registers and page traps, and clears them. Shorter rounds follow a
 // program's changes sooner, but judge its pages on less evidence. They never affect the hits.
 pub fn Watcher.new(take target: T, traps_per_round: RoundSize = 256) -> Watcher<T> {
@@ -209,23 +177,6 @@ pub fn Watcher.new(take target: T, traps_per_round: RoundSize = 256) -> Watcher<
     traps_per_round,
     round_start_step,
   }
-}
-
-fn clear_traps<T: Target + Owned>(edit target: T, memory_size: MemorySize) {
-  claim if T.is_proved {
-    target.has_same_data(old target)
-      and every address in 0..memory_size { not target.traps_byte(address) }
-  }
-
-  for page in 0..hardware.page_count(memory_size) {
-    invariant if T.is_proved {
-      target.has_same_data(old target) and every done in 0..page { not target.traps_page(done) }
-    }
-
-    target.set_page_trap(page, false)
-  }
-
-  load_registers(edit target, [])
 }
 
 // Starts watching `size` bytes. They may have any alignment, and may overlap other watches.
@@ -378,28 +329,6 @@ pub fn Watcher.move_watch(edit self, id: WatchId, start: Int, size: Int) fails R
   @states[id].is_on = true
 }
 
-fn is_on_page(range: Range, page: PageNumber) -> Bool {
-  range.first_page() <= page <= range.last_page()
-}
-
-// Partway through a move, any waiting page may get registers that their holders still need at the
-// end. This returns them. But the pages that the watch has freed keep what removing it gave them.
-fn Watcher.return_registers(edit self, freed: [PageNumber]) {
-  claim @has_same_watches(old self), @stats == old @stats
-  claim identical(@coverage, old @coverage)
-  claim if T.is_proved and (old self).can_install() {
-    @is_trapping() and @target.has_same_data(old @target)
-  }
-
-  for page in copy @planner.holders {
-    if not freed.has(page) and not @installed.has(page) { @planner.take_back(page) }
-  }
-
-  @planner.give_back(@installed)
-  @planner.give_out_spares()
-  @install_plan()
-}
-
 // Replaces a watch's condition, and leaves its count and skips alone. `Condition {}` clears it.
 pub fn Watcher.set_condition(edit self, id: WatchId, condition: Condition) fails Refusal {
   claim succeeds == ((old self).state(id) is some(was) and condition.suits(was.range.size()))
@@ -453,28 +382,6 @@ pub fn Watcher.restore(edit self, take saved: T) fails WrongMemorySize {
   @round_start_step = @target.step_count() - steps
   trap_watched_pages(edit @target, @coverage)
   @install_plan()
-}
-
-// Traps each page that has a watched byte, and no other.
-fn trap_watched_pages<T: Target + Owned>(edit target: T, marks: Coverage) {
-  claim if T.is_proved {
-    target.has_same_data(old target) and every address: Int {
-      if marks.is_watched(address) { target.traps_page(address / page_size) }
-    }
-  }
-
-  for page in 0..marks.page_count() {
-    // The pages so far are trapped if they need to be.
-    invariant if T.is_proved {
-      target.has_same_data(old target) and every address: Int {
-        if marks.is_watched(address) and address / page_size < page {
-          target.traps_page(address / page_size)
-        }
-      }
-    }
-
-    target.set_page_trap(page, marks.span_count(page) > 0)
-  }
 }
 
 // Stores the low `size` bytes of a value in the machine's memory. This is never a hit.
@@ -631,434 +538,4 @@ pub fn Watcher.run(edit self, max_steps: Int = Int.max_value()) -> Stop {
       :out_of_steps => return :out_of_steps
     }
   }
-}
-
-// Whether each write that a watch counted used a skip or is a hit, and a watch that's off is as it
-// was.
-pub spec fn Watcher.has_swallowed_nothing(self, stop: Stop, before: Watcher<T>) -> Bool {
-  every id: WatchId {
-    if before.state(id) is some(was) and @state(id) is some(now) {
-      now.count - was.count
-          == was.skips - now.skips + Int(stop is :hits(hits) and has_hit(hits, id))
-        and (was.is_on or now == was)
-    }
-  }
-}
-
-// Whether none of the writes since `before`, up to number `end`, touched a plain watch.
-pub spec fn Watcher.has_missed_nothing(self, before: Watcher<T>, end: Int) -> Bool {
-  every i in before.target.writes().size..min(end, @target.writes().size) {
-    every address: Int {
-      if @target.writes()[i].range.has(address) { not before.watches_plainly(address) }
-    }
-  }
-}
-
-// Whether there's one hit for each plain watch that the write overlaps, oldest first. Any others
-// are for watches that are on, and that it overlaps too.
-pub spec fn Watcher.are_right_hits(self, hits: [Hit], write: Write, before: Watcher<T>) -> Bool {
-  not hits.is_empty()
-    and is_oldest_first(hits)
-    and (every id: WatchId {
-      if before.state(id) is some(state)
-          and state.is_plain()
-          and state.range.overlaps(write.range) {
-        has_hit(hits, id)
-      }
-    })
-    and every hit in hits {
-      before.state(hit.watch) is some(state)
-        and state.is_on
-        and state.range.overlaps(write.range)
-        and if state.is_plain() {
-          describes(hit, state.range, SeenWrite { write, before: before.target, after: @target })
-        }
-    }
-}
-
-// Lets a write to watched bytes happen, and returns a hit for each watch that reports it.
-fn Watcher.judge_write(edit self, write: Write) -> List<Hit> {
-  spec is_sound = (old self).is_armed() and (old @target).next_write() == write
-  claim @has_same_settings(old self)
-  claim if is_sound { @is_armed() and @has_judged(write, result, old self) }
-
-  before = @target.peek(write.range)
-  @target.step_over()
-  after = @target.peek(write.range)
-  spec seen = SeenWrite { write, before: old @target, after: @target }
-  @seen_writes = proof_only(@seen_writes + [seen])
-
-  @find_watches(write.range)
-  prove every id: WatchId {
-    if @state(id) is some(state) and state.is_on {
-      @tree.has(Entry { id: Int(id), range: state.range })
-    }
-  }
-
-  prove every id: WatchId {
-    if @state(id) is some(state) and state.is_on and state.range.overlaps(write.range) {
-      @found.has(Entry { id: Int(id), range: state.range })
-    }
-  }
-
-  prove every entry in @found {
-    @state(WatchId(entry.id)) is some(state)
-      and state.is_on
-      and state.range == entry.range
-      and entry.range.overlaps(write.range)
-  }
-
-  var hits = List<Hit>()
-  for done, entry in @found {
-    invariant keeps_settings(@states, old @states)
-    invariant is_oldest_first(hits)
-    invariant every hit in hits {
-      every i in done..@found.size { Int(hit.watch) < @found[i].id }
-    }
-
-    invariant every i in done..@found.size {
-      @states.get(WatchId(@found[i].id)) == (old @states).get(WatchId(@found[i].id))
-    }
-
-    invariant if is_sound { are_true_hits(hits, old @states, seen) }
-    invariant if is_sound {
-      every id: WatchId {
-        is_judged(id, old @states, @states, seen, hits)
-          or any i in done..@found.size { @found[i].id == Int(id) }
-      }
-    }
-
-    hit = hit_on(entry, write, before, after, @target)
-    prove if is_sound { describes(hit, entry.range, seen) } by {
-      hit_is_true(hit, entry.range, seen, before, after)
-    }
-
-    edit state = @states[hit.watch]
-    is_met = state.is_met_by(hit)
-    prove if is_sound { is_met == counts(state, seen) } by {
-      hit_shows_changes(hit, entry.range, seen)
-      if hit.whole is some(whole) { holds_number(seen.after, entry.range, whole.new_value) }
-    }
-
-    if is_met and state.count_write() { hits.push(hit) }
-  }
-
-  hits
-}
-
-// Whether the write that a hit describes meets this watch's condition.
-fn WatchState.is_met_by(self, hit: Hit) -> Bool {
-  if @condition.changes_only and hit.old_value == hit.new_value { return false }
-  comparison = @condition.comparison else return true
-  whole = hit.whole else panic("only a watch with a whole value is given a comparison")
-  comparison.is_met_by(whole.new_value, @range.size())
-}
-
-// Counts a write to this watch, and returns whether it's reported.
-fn WatchState.count_write(edit self) -> Bool {
-  @count += 1
-  if @skips == 0 { return true }
-  @skips -= 1
-  false
-}
-
-// Describes what a write has just done to one watch. The write's bytes held `before`, and now hold
-// `after`.
-fn hit_on<T: Target + Owned>(
-  entry: Entry,
-  write: Write,
-  before: u64,
-  after: u64,
-  target: T,
-) -> Hit {
-  claim result.watch == WatchId(entry.id)
-  claim if T.is_proved {
-    is_cut_from(result, entry.range, write, before, after, target)
-  }
-
-  range = write.range.intersection(entry.range)
-  old_value = bytes_of(before, range.start - write.range.start, range.size())
-  new_value = bytes_of(after, range.start - write.range.start, range.size())
-  whole = SmallRange.of(entry.range).map(all => {
-    now = target.peek(all)
-    WholeValue {
-      old_value: with_bytes(now, range.start - all.start, range.size(), old_value),
-      new_value: now,
-    }
-  })
-
-  Hit {
-    watch: WatchId(entry.id),
-    instruction: write.instruction,
-    range,
-    old_value,
-    new_value,
-    whole,
-  }
-}
-
-// Sets `found` to the watches that are on and overlap a range, oldest first.
-fn Watcher.find_watches(edit self, range: Range) {
-  claim identical(self, Watcher { ..old self, found: @found })
-  claim every entry: Entry {
-    @found.has(entry) == (@tree.has(entry) and entry.range.overlaps(range))
-  }
-
-  claim every j in 0..@found.size {
-    every i in 0..j { @found[i].id < @found[j].id }
-  }
-
-  @found.clear()
-  @tree.add_overlapping(range, edit @found)
-  if @found.size > 1 { @found.sort_by(entry => entry.id) }
-
-  prove every j in 0..@found.size {
-    every i in 0..j { @found[i] != @found[j] }
-  }
-}
-
-// Returns `size` bytes of a little-endian number, starting at byte `offset`.
-fn bytes_of(value: u64, offset: Int, size: Int) -> u64 {
-  require 0 <= offset < 8, 1 <= size <= 8 - offset
-  claim every i in 0..8 {
-    u8.wrap(result >> (8 * i)) == if i < size { u8.wrap(value >> (8 * (offset + i))) } else { 0 }
-  }
-
-  (value >> (8 * offset)) & (u64.max_value() >> (64 - 8 * size))
-}
-
-// Returns a little-endian number with `size` of its bytes replaced, starting at byte `offset`.
-fn with_bytes(value: u64, offset: Int, size: Int, part: u64) -> u64 {
-  require 0 <= offset < 8, 1 <= size <= 8 - offset
-  claim is_spliced(result, value, offset, size, part)
-
-  mask = (u64.max_value() >> (64 - 8 * size)) <<% (8 * offset)
-  (value & ~mask) | ((part <<% (8 * offset)) & mask)
-}
-
-fn Watcher.count_needless_trap(edit self, range: SmallRange) {
-  claim @has_same_watches(old self)
-  claim if (old self).is_armed() { @is_armed() and @target.has_same_data(old @target) }
-
-  @stats.needless_traps += 1
-  @blame_pages(range)
-  @traps_this_round += 1
-  if @traps_this_round == @traps_per_round { @end_round() }
-}
-
-// Counts a needless trap once against each of its pages, if registers could have prevented it.
-fn Watcher.blame_pages(edit self, range: SmallRange) {
-  spec is_avoidable = range.first_page() == range.last_page()
-    or (old @coverage).spans_on(range.first_page()) + (old @coverage).spans_on(range.last_page())
-      <= hardware.register_count
-  claim identical(self, Watcher { ..old self, planner: @planner }),
-    @planner.holders == old @planner.holders
-  claim every page: PageNumber {
-    @planner.traps_of(page)
-      == (old @planner).traps_of(page)
-        + Int(is_avoidable and range.reaches(page) and (old @planner).is_waiting(page))
-  }
-
-  (first, last) = (range.first_page(), range.last_page())
-  if first == last {
-    @planner.blame(first)
-  } else if @coverage.span_count(first) + @coverage.span_count(last) <= hardware.register_count {
-    // Unless the registers can cover both pages at once, this write traps wherever they are.
-    @planner.blame(first)
-    @planner.blame(last)
-  }
-}
-
-fn Watcher.end_round(edit self) {
-  claim @has_same_watches(old self)
-  claim if (old self).is_armed() { @is_armed() and @target.has_same_data(old @target) }
-
-  // A whole round may pass within one instruction, which then counts as its one step.
-  @planner.end_round(max(@steps_this_round(), 1))
-  (@traps_this_round, @round_start_step) = (0, @target.step_count())
-
-  // A page only loses its registers if another page wins them.
-  moves = @planner.holders.count(page => not @installed.has(page))
-  @stats.moves += moves
-  if moves > 0 { @install_plan() }
-}
-
-// An idle emulator may skip to the largest step count, and be taken back to go on with its round.
-// The round is then longer than an Int can hold, and the longest that it can is as good.
-fn Watcher.steps_this_round(self) -> Int { @target.step_count().saturating_sub(@round_start_step) }
-
-// Stops covering the bytes of a range that no watch in the tree has. It works from both ends
-// inward, in steps that double, and gives out the idle registers after each. So what a page gets
-// never depends on those much further in, and a move can stop once all that's left is within its
-// new bytes. Returns what's left then. Call install_plan afterward.
-fn Watcher.uncover_inward(edit self, range: Range, until_within: Range? = none) -> Range? {
-  claim @has_same_watches(old self), @stats == old @stats
-  claim @has_set_gaps(old self, range.start, range.end, false, except: result)
-  claim if result is some(rest) {
-    range.contains(rest) and until_within is some(bytes) and bytes.contains(rest)
-  }
-
-  claim if T.is_proved and (old self).can_install() {
-    @can_install() and @target.has_same_data(old @target)
-  }
-
-  // This saves a removal all of the steps. A move mustn't search the bytes that it keeps.
-  if until_within is none and @tree.first_gap(range) is none { return none }
-
-  var rest = range, pages = 1
-  loop {
-    invariant range.contains(rest), @has_same_watches(old self)
-    invariant @has_set_gaps(old self, range.start, range.end, false, except: rest)
-
-    inner = without_ends(rest, pages)
-    @cover_gaps(rest, is_watched: false, except: inner)
-    rest = try inner
-    if until_within is some(bytes) and bytes.contains(rest) { return rest }
-    pages *= 2
-  }
-}
-
-// Returns what's left of a range without its first and last so many pages.
-fn without_ends(range: Range, pages: Int) -> Range? {
-  (first, last) = (range.first_page() + pages, range.last_page() - pages)
-  if first > last { return none }
-  Range { start: first * page_size, end: (last + 1) * page_size }
-}
-
-// Starts or stops covering the bytes of a range that no watch in the tree has, except for a part of
-// it, and gives out the idle registers. Call install_plan afterward.
-fn Watcher.cover_gaps(edit self, range: Range, is_watched: Bool, except: Range? = none) {
-  require if except is some(part) { range.contains(part) }
-  claim @has_same_watches(old self), @stats == old @stats
-  claim @has_set_gaps(old self, range.start, range.end, is_watched, except)
-  claim if T.is_proved and (old self).can_install() {
-    @can_install() and @target.has_same_data(old @target)
-  }
-
-  if except is some(part) {
-    @cover_between(range.start, part.start, is_watched)
-    @cover_between(part.end, range.end, is_watched)
-  } else {
-    @cover_between(range.start, range.end, is_watched)
-  }
-
-  @planner.give_back(@installed)
-  @planner.give_out_spares()
-}
-
-// Marks or clears the bytes from start up to end that no watch in the tree has.
-fn Watcher.cover_between(edit self, start: MemorySize, end: MemorySize, is_watched: Bool) {
-  claim @has_same_watches(old self), @stats == old @stats
-  claim @has_set_gaps(old self, start, end, is_watched, except: none)
-  claim if T.is_proved and (old self).can_install() {
-    @can_install() and @target.has_same_data(old @target)
-  }
-
-  var at = start
-  while at < end {
-    gap = @tree.first_gap(Range { start: at, end }) else break
-    @cover(gap, is_watched)
-    at = gap.end
-  }
-}
-
-// Marks or clears some bytes, and traps each of their pages that still has a watched byte.
-fn Watcher.cover(edit self, gap: Range, is_watched: Bool) {
-  claim @has_same_watches(old self)
-  claim every address: Int {
-    @coverage.is_watched(address)
-      == if gap.has(address) { is_watched } else { (old @coverage).is_watched(address) }
-  }
-
-  claim if T.is_proved and (old self).can_install() {
-    @can_install() and @target.has_same_data(old @target)
-  }
-
-  @coverage.set(gap, is_watched)
-  for page in gap.first_page()..gap.last_page() + 1 {
-    invariant every other: PageNumber {
-      knows_need(@planner, @coverage, other) or page <= other <= gap.last_page()
-    }
-
-    invariant if T.is_proved and (old self).can_install() {
-      @target.has_same_data(old @target) and every address: Int {
-        if @coverage.is_watched(address) {
-          @is_seen_to(address / page_size) or (gap.has(address) and address / page_size >= page)
-        }
-      }
-    }
-
-    span_count = @coverage.span_count(page)
-    @planner.set_span_count(page, span_count)
-    @target.set_page_trap(page, span_count > 0)
-  }
-}
-
-// Sets the machine's registers to the spans of the planner's pages, and traps the pages they leave.
-fn Watcher.install_plan(edit self) {
-  spec is_sound = T.is_proved and (old self).can_install()
-  claim @has_same_watches(old self), identical(@coverage, old @coverage)
-  claim if is_sound { @is_trapping() and @target.has_same_data(old @target) }
-
-  for done, page in @installed {
-    invariant if is_sound {
-      @target.has_same_data(old @target) and every address: Int {
-        if @coverage.is_watched(address) {
-          @target.traps_page(address / page_size)
-            or @planner.holders.any(each => each == address / page_size)
-            or any i in done..@installed.size { @installed[i] == address / page_size }
-        }
-      }
-    }
-
-    if not @planner.holders.has(page) {
-      @target.set_page_trap(page, @coverage.span_count(page) > 0)
-    }
-  }
-
-  @installed.clear()
-  @spans.clear()
-  for done, page in @planner.holders {
-    invariant @installed == @planner.holders[..done]
-    invariant @spans.size == @planner.holders[..done].sum(each => @planner.need_of(each))
-    invariant if T.is_proved {
-      every each in @installed { not @target.traps_page(each) }
-    }
-
-    invariant if is_sound {
-      @target.has_same_data(old @target) and every address: Int {
-        if @coverage.is_watched(address) {
-          @target.traps_page(address / page_size)
-            or @planner.holders.any(each => each == address / page_size)
-        }
-      }
-    }
-
-    invariant every address: Int {
-      if @coverage.is_watched(address) and @installed.any(each => each == address / page_size) {
-        coverage.times_covered(@spans, address) > 0
-      }
-    }
-
-    @coverage.add_spans(page, edit @spans)
-    @target.set_page_trap(page, false)
-    @installed.push(page)
-  }
-
-  load_registers(edit @target, @spans)
-}
-
-fn load_registers<T: Target + Owned>(edit target: T, spans: [Span]) {
-  proved require spans.size <= hardware.register_count
-  claim if T.is_proved {
-    every i in 0..hardware.register_count { target.watch_register(i) == spans.get(i) }
-  }
-
-  claim if T.is_proved {
-    target.has_same_data(old target) and target.has_same_pages(old target) and every address: Int {
-      if coverage.times_covered(spans, address) > 0 { target.traps_byte(address) }
-    }
-  }
-
-  for index in 0..hardware.register_count { target.set_watch_register(index, spans.get(index)) }
 }

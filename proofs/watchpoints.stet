@@ -217,23 +217,6 @@ proof fn tree_has_the_watches<T: Target + Owned>(watcher: Watcher<T>) {
   }
 }
 
-spec fn is_part(part: u64, value: u64, offset: Int, size: Int) -> Bool {
-  0 <= offset < 8 and 1 <= size <= 8 - offset and every i in 0..8 {
-    u8.wrap(part >> (8 * i)) == if i < size { u8.wrap(value >> (8 * (offset + i))) } else { 0 }
-  }
-}
-
-spec fn is_spliced(spliced: u64, value: u64, offset: Int, size: Int, part: u64) -> Bool {
-  0 <= offset and every i in 0..8 {
-    u8.wrap(spliced >> (8 * i))
-      == if offset <= i < offset + size {
-        u8.wrap(part >> (8 * (i - offset)))
-      } else {
-        u8.wrap(value >> (8 * i))
-      }
-  }
-}
-
 // Whether a hit's values are put together from the write's, and from what the watch holds now.
 spec fn is_cut_from<T: Target + Owned>(
   hit: Hit,
