@@ -26,7 +26,7 @@ pub spec fn Watcher.watches(self, address: Int) -> Bool {
 
 // Whether every watched byte is in a register's span or on a trapped page. This can't be a claim on
 // the type, since edit_target_bypassing_watcher can break it.
-pub spec fn Watcher.is_armed(self) -> Bool { T.is_proved and @is_bitmap_right() and @is_trapping() }
+pub spec fn Watcher.is_armed(self) -> Bool { @traps.is_armed(@target) }
 
 pub proof fn armed_means_trapped<T: Target + Owned>(watcher: Watcher<T>, address: Int) {
   require watcher.is_armed(), watcher.watches(address)

@@ -17,7 +17,7 @@ fn Watcher.judge_write(edit self, write: Write) -> List<Hit> {
   @find_watches(write.range)
   prove every id: WatchId {
     if @state(id) is some(state) and state.is_on {
-      @tree.has(Entry { id: Int(id), range: state.range })
+      @traps.tree.has(Entry { id: Int(id), range: state.range })
     }
   }
 
@@ -127,7 +127,7 @@ fn hit_on<T: Target + Owned>(
 fn Watcher.find_watches(edit self, range: Range) {
   claim identical(self, Watcher { ..old self, found: @found })
   claim every entry: Entry {
-    @found.has(entry) == (@tree.has(entry) and entry.range.overlaps(range))
+    @found.has(entry) == (@traps.tree.has(entry) and entry.range.overlaps(range))
   }
 
   claim every j in 0..@found.size {
@@ -135,7 +135,7 @@ fn Watcher.find_watches(edit self, range: Range) {
   }
 
   @found.clear()
-  @tree.add_overlapping(range, edit @found)
+  @traps.tree.add_overlapping(range, edit @found)
   if @found.size > 1 { @found.sort_by(entry => entry.id) }
 
   prove every j in 0..@found.size {

@@ -6,17 +6,14 @@
 
 pub module
 
-part judging, rounds, traps, by_hand, claim_terms, proofs/watchpoints
+part judging, rounds, by_hand, claim_terms, proofs/watchpoints
 
 import ./condition { Condition, WholeSize }
-import ./coverage { Coverage }
-import ./hardware {
-  Fault, MemorySize, PageNumber, Range, SmallRange, Span, Target, Write, page_size,
-}
+import ./hardware { Fault, MemorySize, Range, SmallRange, Target, Write }
 import ./little_endian { bytes_of, is_part, is_spliced, with_bytes }
 import ./machine { Machine, Register }
-import ./planner { Planner }
-import ./range_tree { Entry, RangeTree }
+import ./range_tree { Entry }
+import ./traps { Traps }
 
 // A watcher numbers its watches from 1, and never uses a number twice.
 pub type WatchId = distinct Int
@@ -112,15 +109,7 @@ pub type Watcher<T: Target + Owned> {
   pub readonly stats: Stats = Stats {},
   states: Map<WatchId, WatchState> = Map(),
   last_id: Int = 0,
-  tree: RangeTree,
-  coverage: Coverage,
-  planner: Planner,
-
-  // The pages that the machine's registers cover now, and whose traps are lifted.
-  installed: List<PageNumber> = [],
-
-  // What those registers hold.
-  spans: List<Span> = [],
+  traps: Traps,
   traps_per_round: RoundSize,
   traps_this_round: Int = 0,
 
@@ -135,7 +124,7 @@ pub type Watcher<T: Target + Owned> {
 }
   // The tree has just the watches that are on, and no watch has an id that's yet to be given out.
   claim every entry: Entry {
-    @tree.has(entry)
+    @traps.tree.has(entry)
       == (@states.get(WatchId(entry.id)) is some(state)
         and state.is_on
         and state.range == entry.range)
@@ -146,9 +135,6 @@ pub type Watcher<T: Target + Owned> {
   claim every id: WatchId {
     if @states.get(id) is some(state) { state.condition.suits(state.range.size()) }
   }
-
-  // The planner knows how many registers each page would take.
-  claim every page: PageNumber { knows_need(@planner, @coverage, page) }
 
   // Whatever else a caller does, every watched byte goes on trapping.
   claim every pub method except [edit_target_bypassing_watcher] {
@@ -167,16 +153,9 @@ pub fn Watcher.new(take target: T, traps_per_round: RoundSize = 256) -> Watcher<
       and every address in 0..(old target).memory_size() { not result.target.traps_byte(address) }
   }
 
-  (size, round_start_step) = (target.memory_size(), target.step_count())
-  clear_traps(edit target, size)
-  Watcher {
-    target,
-    tree: RangeTree.new(),
-    coverage: Coverage.new(size),
-    planner: Planner.new(size),
-    traps_per_round,
-    round_start_step,
-  }
+  round_start_step = target.step_count()
+  traps = Traps.new(edit target)
+  Watcher { target, traps, traps_per_round, round_start_step }
 }
 
 // Starts watching `size` bytes. They may have any alignment, and may overlap other watches.
@@ -203,14 +182,8 @@ pub fn Watcher.watch(edit self, start: Int, size: Int) -> WatchId fails BadRange
 
   range = @range_in_memory(start, size)
   @last_id += 1
-  @cover_gaps(range, is_watched: true)
-  @install_plan()
-  @tree.insert(Entry { id: @last_id, range })
   @states[WatchId(@last_id)] = WatchState { range }
-  prove every address: Int {
-    @tree.covers(address) == (range.has(address) or (old @tree).covers(address))
-  }
-
+  @traps.change_watch(edit @target, @last_id, from: none, to: range)
   WatchId(@last_id)
 }
 
@@ -232,9 +205,7 @@ pub fn Watcher.unwatch(edit self, id: WatchId) -> ignorable Bool {
 
   state = @states.swap_remove(id) else return false
   if state.is_on {
-    @tree.remove(Entry { id: Int(id), range: state.range })
-    _ = @uncover_inward(state.range)
-    @install_plan()
+    @traps.change_watch(edit @target, Int(id), from: state.range, to: none)
   }
 
   true
@@ -261,22 +232,11 @@ pub fn Watcher.set_on(edit self, id: WatchId, is_on: Bool) fails Refusal {
   state = @state_of(id)
   if state.is_on == is_on { return }
 
-  entry = Entry { id: Int(id), range: state.range }
+  @states[id].is_on = is_on
   if is_on {
-    @cover_gaps(entry.range, is_watched: true)
-    @install_plan()
-    @tree.insert(entry)
-    @states[id].is_on = true
-
-    // This makes the proof several times faster.
-    prove every address: Int {
-      @tree.covers(address) == (entry.range.has(address) or (old @tree).covers(address))
-    }
+    @traps.change_watch(edit @target, Int(id), from: none, to: state.range)
   } else {
-    @states[id].is_on = false
-    @tree.remove(entry)
-    _ = @uncover_inward(entry.range)
-    @install_plan()
+    @traps.change_watch(edit @target, Int(id), from: state.range, to: none)
   }
 }
 
@@ -311,22 +271,10 @@ pub fn Watcher.move_watch(edit self, id: WatchId, start: Int, size: Int) fails R
   check_condition(state.condition, range)
   if range == state.range { return }
 
-  if not state.is_on {
-    @states[id].range = range
-    return
+  @states[id].range = range
+  if state.is_on {
+    @traps.change_watch(edit @target, Int(id), from: state.range, to: range)
   }
-
-  // This starts just as a removal does, so the pages that it leaves get the same registers.
-  @states[id] = WatchState { ..state, range, is_on: false }
-  @tree.remove(Entry { id: Int(id), range: state.range })
-  kept = @uncover_inward(state.range, until_within: range)
-  freed =
-    @planner.holders.filter(page => is_on_page(state.range, page) and not is_on_page(range, page))
-
-  @cover_gaps(range, is_watched: true, except: kept)
-  @return_registers(freed)
-  @tree.insert(Entry { id: Int(id), range })
-  @states[id].is_on = true
 }
 
 // Replaces a watch's condition, and leaves its count and skips alone. `Condition {}` clears it.
@@ -380,8 +328,7 @@ pub fn Watcher.restore(edit self, take saved: T) fails WrongMemorySize {
   steps = @steps_this_round()
   @target = saved
   @round_start_step = @target.step_count() - steps
-  trap_watched_pages(edit @target, @coverage)
-  @install_plan()
+  @traps.arm(edit @target)
 }
 
 // Stores the low `size` bytes of a value in the machine's memory. This is never a hit.
@@ -499,7 +446,7 @@ pub fn Watcher.run(edit self, max_steps: Int = Int.max_value()) -> Stop {
         @stats.traps += 1
         prove if before.is_armed() { @is_armed() and @is_quiet_since(before) }
         prove if before.is_armed() { @has_seen_every_write(before) }
-        if @coverage.has_any(write.range) {
+        if @traps.coverage.has_any(write.range) {
           spec trapped = self
           hits = @judge_write(write)
           prove if before.is_armed() {

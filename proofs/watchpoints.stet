@@ -2,67 +2,17 @@
 
 part of watchpoints
 
-spec fn Watcher.is_bitmap_right(self) -> Bool {
-  every address: Int { @coverage.is_watched(address) == @tree.covers(address) }
-}
-
-spec fn knows_need(planner: Planner, coverage: Coverage, page: PageNumber) -> Bool {
-  planner.need_of(page)
-    == if coverage.spans_on(page) <= hardware.register_count { coverage.spans_on(page) } else { 0 }
-}
-
-// Whether every marked byte traps, and no page that has won registers is still trapped.
-spec fn Watcher.is_trapping(self) -> Bool {
-  @can_install()
-    and (every page in @planner.holders { @installed.has(page) })
-    and (every page in @installed { not @target.traps_page(page) })
-    and every address: Int {
-      if @coverage.is_watched(address) { @target.traps_byte(address) }
-    }
-}
-
-// Whether the only watched pages that aren't trapped are those that install_plan will see to.
-spec fn Watcher.can_install(self) -> Bool {
-  every address: Int {
-    if @coverage.is_watched(address) { @is_seen_to(address / page_size) }
-  }
-}
-
-spec fn Watcher.is_seen_to(self, page: Int) -> Bool {
-  @target.traps_page(page) or @installed.any(each => each == page)
-}
-
 spec fn Watcher.has_same_watches(self, other: Watcher<T>) -> Bool {
   identical(@states, other.states)
     and identical(@seen_writes, other.seen_writes)
-    and identical(@tree, other.tree)
+    and identical(@traps.tree, other.traps.tree)
     and @last_id == other.last_id
-}
-
-spec fn Watcher.has_set_gaps(
-  self,
-  before: Watcher<T>,
-  start: Int,
-  end: Int,
-  is_watched: Bool,
-  except: Range?,
-) -> Bool {
-  every address: Int {
-    @coverage.is_watched(address)
-      == if start <= address < end
-          and not (except is some(part) and part.has(address))
-          and not before.tree.covers(address) {
-            is_watched
-          } else {
-            before.coverage.is_watched(address)
-          }
-  }
 }
 
 // Whether only the watches' counts and skips have changed, and skips have only been used up.
 spec fn Watcher.has_same_settings(self, before: Watcher<T>) -> Bool {
   keeps_settings(@states, before.states)
-    and identical(@tree, before.tree)
+    and identical(@traps.tree, before.traps.tree)
     and @last_id == before.last_id
 }
 
@@ -208,11 +158,13 @@ proof fn by_hand_swallows_nothing<T: Target + Owned>(
 }
 
 proof fn tree_has_the_watches<T: Target + Owned>(watcher: Watcher<T>) {
-  claim every address: Int { watcher.watches(address) == watcher.tree.covers(address) }
+  claim every address: Int {
+    watcher.watches(address) == watcher.traps.tree.covers(address)
+  }
 
   prove every id: WatchId {
     if watcher.state(id) is some(state) and state.is_on {
-      watcher.tree.has(Entry { id: Int(id), range: state.range })
+      watcher.traps.tree.has(Entry { id: Int(id), range: state.range })
     }
   }
 }
