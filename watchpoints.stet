@@ -164,20 +164,17 @@ pub fn Watcher.watch(edit self, start: Int, size: Int) -> WatchId fails BadRange
   claim if fails { identical(self, old self) }
   claim if succeeds { Int(result) == old @last_id + 1 and @last_id == Int(result) }
   claim if succeeds {
-    (old self).range_of(result) is none
-      and @range_of(result) is some(range)
-      and range.start == start
-      and range.size() == size
-      and every other: WatchId {
-        other == result or @range_of(other) == (old self).range_of(other)
-      }
+    (old self).state(result) is none and @has_only_changed(result, old self)
   }
 
   claim if succeeds {
-    @state(result) is some(state) and state.is_plain() and state.count == 0
+    @state(result) is some(state)
+      and state.range.start == start
+      and state.range.size() == size
+      and state.is_plain()
+      and state.count == 0
   }
 
-  claim if succeeds { @has_only_changed(result, old self) }
   claim if (old self).is_armed() { @is_armed() and @target.has_same_data(old @target) }
 
   range = @range_in_memory(start, size)
@@ -195,12 +192,8 @@ fn Watcher.range_in_memory(self, start: Int, size: Int) -> Range fails BadRange 
 
 // Ends a watch. Returns false if there's no such watch.
 pub fn Watcher.unwatch(edit self, id: WatchId) -> ignorable Bool {
-  claim result == ((old self).range_of(id) is not none), @range_of(id) is none
+  claim result == ((old self).state(id) is not none), @state(id) is none
   claim @last_id == old @last_id, @has_only_changed(id, old self)
-  claim every other: WatchId {
-    other == id or @range_of(other) == (old self).range_of(other)
-  }
-
   claim if (old self).is_armed() { @is_armed() and @target.has_same_data(old @target) }
 
   state = @states.swap_remove(id) else return false
@@ -212,7 +205,11 @@ pub fn Watcher.unwatch(edit self, id: WatchId) -> ignorable Bool {
 }
 
 // Returns a watch's bytes, or none if there's no such watch.
-pub fn Watcher.range_of(self, id: WatchId) -> Range? { @states.get(id)?.range }
+pub fn Watcher.range_of(self, id: WatchId) -> Range? {
+  claim result == @state(id)?.range
+
+  @states.get(id)?.range
+}
 
 pub fn Watcher.state_of(self, id: WatchId) -> WatchState fails Refusal {
   claim if @state(id) is some(state) { succeeds and result == state } else { fails }

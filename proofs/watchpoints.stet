@@ -237,10 +237,6 @@ proof fn holds_part<T: Target + Owned>(
   part_value: u64,
 ) {
   require target.holds(whole, value), whole.start <= part.start, part.end <= whole.end
-  require every i in 0..8 {
-    u8.wrap(part_value >> (8 * i))
-      == if i < part.size() { u8.wrap(value >> (8 * (part.start - whole.start + i))) } else { 0 }
-  }
-
+  require is_part(part_value, value, part.start - whole.start, part.size())
   claim target.holds(part, part_value)
 }
