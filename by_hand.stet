@@ -6,6 +6,26 @@ part of watchpoints
 // A write, and the machine just before it and just after it.
 pub spec data SeenWrite<T: Target + Owned> { write: Write, before: T, after: T }
 
+// Whether a run from `start` has done just what that user would, and stopped when they would.
+pub spec fn Watcher.has_stopped_by_hand(self, stop: Stop, start: Watcher<T>) -> Bool {
+  if stop is :hits(hits) {
+    not hits.is_empty() and @is_as_by_hand(hits, start)
+  } else {
+    @is_as_by_hand([], start)
+  }
+}
+
+// Whether that user would have the same counts and skips by now, and just these hits.
+pub spec fn Watcher.is_as_by_hand(self, hits: [Hit], start: Watcher<T>) -> Bool {
+  @has_seen_every_write(start)
+    and @has_counted_by_hand(start)
+    and if hits.is_empty() {
+      start.is_no_hit_due(@seen_writes)
+    } else {
+      @are_hits_by_hand(hits, start)
+    }
+}
+
 // Whether `seen_writes` has every write to a watched byte since `start`, in order, with the memory
 // as it really was.
 pub spec fn Watcher.has_seen_every_write(self, start: Watcher<T>) -> Bool {

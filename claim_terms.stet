@@ -1,4 +1,5 @@
-// The terms in which the public calls make their claims. by_hand.stet has the rest of a run's.
+// The terms in which the public calls make their claims. Those for a run's results are in
+// by_hand.stet and lost_writes.stet.
 
 part of watchpoints
 
@@ -8,13 +9,6 @@ pub spec fn Watcher.state(self, id: WatchId) -> WatchState? { @states.get(id) }
 // Whether all the watches but this one are as they were.
 pub spec fn Watcher.has_only_changed(self, id: WatchId, before: Watcher<T>) -> Bool {
   every other: WatchId { other == id or @state(other) == before.state(other) }
-}
-
-// Whether any watch that reports every write has this byte.
-pub spec fn Watcher.watches_plainly(self, address: Int) -> Bool {
-  any id: WatchId {
-    @state(id) is some(state) and state.is_plain() and state.range.has(address)
-  }
 }
 
 // Whether any watch that's on has this byte.
@@ -33,47 +27,4 @@ pub proof fn armed_means_trapped<T: Target + Owned>(watcher: Watcher<T>, address
   claim watcher.target.traps_byte(address)
 
   tree_has_the_watches(watcher)
-}
-
-// Whether each write that a watch counted used a skip or is a hit, and a watch that's off is as it
-// was.
-pub spec fn Watcher.has_swallowed_nothing(self, stop: Stop, before: Watcher<T>) -> Bool {
-  every id: WatchId {
-    if before.state(id) is some(was) and @state(id) is some(now) {
-      now.count - was.count
-          == was.skips - now.skips + Int(stop is :hits(hits) and has_hit(hits, id))
-        and (was.is_on or now == was)
-    }
-  }
-}
-
-// Whether none of the writes since `before`, up to number `end`, touched a plain watch.
-pub spec fn Watcher.has_missed_nothing(self, before: Watcher<T>, end: Int) -> Bool {
-  every i in before.target.writes().size..min(end, @target.writes().size) {
-    every address: Int {
-      if @target.writes()[i].range.has(address) { not before.watches_plainly(address) }
-    }
-  }
-}
-
-// Whether there's one hit for each plain watch that the write overlaps, oldest first. Any others
-// are for watches that are on, and that it overlaps too.
-pub spec fn Watcher.are_right_hits(self, hits: [Hit], write: Write, before: Watcher<T>) -> Bool {
-  not hits.is_empty()
-    and is_oldest_first(hits)
-    and (every id: WatchId {
-      if before.state(id) is some(state)
-          and state.is_plain()
-          and state.range.overlaps(write.range) {
-        has_hit(hits, id)
-      }
-    })
-    and every hit in hits {
-      before.state(hit.watch) is some(state)
-        and state.is_on
-        and state.range.overlaps(write.range)
-        and if state.is_plain() {
-          describes(hit, state.range, SeenWrite { write, before: before.target, after: @target })
-        }
-    }
 }

@@ -6,7 +6,7 @@
 
 pub module
 
-part judging, rounds, by_hand, claim_terms, proofs/watchpoints
+part judging, rounds, claim_terms, by_hand, lost_writes, proofs/watchpoints, proofs/lost_writes
 
 import ./condition { Condition, WholeSize }
 import ./hardware { Fault, MemorySize, Range, SmallRange, Target, Write }
@@ -385,40 +385,11 @@ pub fn Watcher.run(edit self, max_steps: Int = Int.max_value()) -> Stop {
   }
 
   // Each watch's count, skips and hits are what a user would get by hand.
-  claim if before.is_armed() {
-    @has_seen_every_write(before)
-      and @has_counted_by_hand(before)
-      and if result is :hits(hits) {
-        @are_hits_by_hand(hits, before)
-      } else {
-        before.is_no_hit_due(@seen_writes)
-      }
-  }
+  claim if before.is_armed() { @has_stopped_by_hand(result, before) }
 
-  // Whatever the conditions mean, no counted write goes missing.
-  claim if before.is_armed() { @has_swallowed_nothing(result, before) } by {
-    by_hand_swallows_nothing(before, self, result)
-  }
-
-  // The program never gets past a write to a plain watch, and only stops for a watch that's on.
-  claim if before.is_armed() {
-    if result is :hits(hits) {
-      @has_missed_nothing(before, @target.writes().size - 1)
-        and @target.writes().size > before.target.writes().size
-        and @are_right_hits(hits, @target.writes()[@target.writes().size - 1], before)
-    } else {
-      @has_missed_nothing(before, @target.writes().size)
-    }
-  }
-
-  // No byte of a plain watch changes without a hit.
-  claim if before.is_armed() {
-    every address: Int {
-      if before.watches_plainly(address)
-          and @target.byte_at(address) != before.target.byte_at(address) {
-        result is :hits(hits) and any hit in hits { hit.range.has(address) }
-      }
-    }
+  // It follows that no write goes missing, whatever the conditions mean.
+  claim if before.is_armed() { @has_lost_no_write(result, before) } by {
+    by_hand_loses_no_write(before, self, result)
   }
 
   // It only ends a run early for a hit.
@@ -432,43 +403,17 @@ pub fn Watcher.run(edit self, max_steps: Int = Int.max_value()) -> Stop {
   @seen_writes = proof_only([])
   proof tree_has_the_watches(before)
   loop {
-    invariant if before.is_armed() { @is_armed() and @is_quiet_since(before) }
-    invariant if before.is_armed() { @has_seen_every_write(before) }
-    invariant if before.is_armed() {
-      @has_counted_by_hand(before) and before.is_no_hit_due(@seen_writes)
-    }
+    invariant if before.is_armed() { @is_armed() and @is_as_by_hand([], before) }
+    invariant if before.is_armed() { before.target.writes().is_prefix_of(@target.writes()) }
 
     match @target.resume(step_limit) {
       :trapped(write) => {
         @stats.traps += 1
-        prove if before.is_armed() { @is_armed() and @is_quiet_since(before) }
-        prove if before.is_armed() { @has_seen_every_write(before) }
         if @traps.coverage.has_any(write.range) {
           spec trapped = self
           hits = @judge_write(write)
-          prove if before.is_armed() {
-            if hits.is_empty() {
-              @is_quiet_since(before)
-            } else {
-              @is_right_stop(hits, write, before)
-            }
-          } by {
-            plain_watches_report(before, trapped, self, write, hits)
-          }
-
-          prove if before.is_armed() { @has_seen_every_write(before) } by {
-            sees_one_more(before, trapped, self, write)
-          }
-
-          prove if before.is_armed() {
-            @has_counted_by_hand(before)
-              and if hits.is_empty() {
-                before.is_no_hit_due(@seen_writes)
-              } else {
-                @are_hits_by_hand(hits, before)
-              }
-          } by {
-            counts_one_more(before, trapped, self, write, hits)
+          prove if before.is_armed() { @is_as_by_hand(hits, before) } by {
+            one_more_write(before, trapped, self, write, hits)
           }
 
           if not hits.is_empty() { return :hits(hits) }

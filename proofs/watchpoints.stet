@@ -30,13 +30,6 @@ spec fn keeps_settings(now: Map<WatchId, WatchState>, before: Map<WatchId, Watch
   }
 }
 
-// Whether nothing has written to a plain watch.
-spec fn Watcher.is_quiet_since(self, before: Watcher<T>) -> Bool {
-  before.target.writes().is_prefix_of(@target.writes()) and every address: Int {
-    if before.watches_plainly(address) { @target.has_left_alone(address, before.target) }
-  }
-}
-
 // Whether this is the only write since `before`, and every watch has dealt with it.
 spec fn Watcher.has_judged(self, write: Write, hits: [Hit], before: Watcher<T>) -> Bool {
   seen = SeenWrite { write, before: before.target, after: @target }
@@ -70,91 +63,16 @@ spec fn is_judged<T: Target + Owned>(
   }
 }
 
-// What a run claims of plain watches when it stops for this write.
-spec fn Watcher.is_right_stop(self, hits: [Hit], write: Write, before: Watcher<T>) -> Bool {
-  @has_missed_nothing(before, @target.writes().size - 1)
-    and @are_right_hits(hits, write, before)
-    and every address: Int {
-      if before.watches_plainly(address)
-          and @target.byte_at(address) != before.target.byte_at(address) {
-        any hit in hits { hit.range.has(address) }
-      }
-    }
-}
-
-proof fn plain_watches_report<T: Target + Owned>(
+proof fn one_more_write<T: Target + Owned>(
   start: Watcher<T>,
   trapped: Watcher<T>,
   now: Watcher<T>,
   write: Write,
   hits: [Hit],
 ) {
-  require trapped.has_same_settings(start), trapped.is_quiet_since(start)
+  require trapped.has_same_settings(start), trapped.is_as_by_hand([], start)
   require now.has_judged(write, hits, trapped)
-  claim if hits.is_empty() {
-    now.is_quiet_since(start)
-  } else {
-    now.is_right_stop(hits, write, start)
-  }
-
-  prove every id: WatchId {
-    if start.state(id) is some(state) and state.is_plain() and state.range.overlaps(write.range) {
-      has_hit(hits, id)
-    }
-  }
-}
-
-proof fn sees_one_more<T: Target + Owned>(
-  start: Watcher<T>,
-  trapped: Watcher<T>,
-  now: Watcher<T>,
-  write: Write,
-) {
-  require trapped.has_seen_every_write(start), now.target.has_made(write, trapped.target)
-  require identical(
-    now.seen_writes,
-    trapped.seen_writes + [SeenWrite { write, before: trapped.target, after: now.target }],
-  )
-  claim now.has_seen_every_write(start)
-}
-
-proof fn counts_one_more<T: Target + Owned>(
-  start: Watcher<T>,
-  trapped: Watcher<T>,
-  now: Watcher<T>,
-  write: Write,
-  hits: [Hit],
-) {
-  require trapped.has_same_settings(start), now.has_judged(write, hits, trapped)
-  require trapped.has_counted_by_hand(start), start.is_no_hit_due(trapped.seen_writes)
-  claim now.has_counted_by_hand(start)
-  claim if hits.is_empty() {
-    start.is_no_hit_due(now.seen_writes)
-  } else {
-    now.are_hits_by_hand(hits, start)
-  }
-}
-
-proof fn by_hand_swallows_nothing<T: Target + Owned>(
-  start: Watcher<T>,
-  now: Watcher<T>,
-  stop: Stop,
-) {
-  require now.has_counted_by_hand(start)
-  require if stop is :hits(hits) {
-    now.are_hits_by_hand(hits, start)
-  } else {
-    start.is_no_hit_due(now.seen_writes)
-  }
-
-  claim now.has_swallowed_nothing(stop, start)
-
-  // Only the last write can have been counted with no skip left.
-  prove every state: WatchState {
-    if now.seen_writes.size > 0 {
-      tally(state, now.seen_writes) <= tally(state, now.seen_writes[..now.seen_writes.size - 1]) + 1
-    }
-  }
+  claim now.is_as_by_hand(hits, start)
 }
 
 proof fn tree_has_the_watches<T: Target + Owned>(watcher: Watcher<T>) {
