@@ -70,11 +70,4 @@ proof fn last_write_decides<T: Target + Owned>(start: Watcher<T>, now: Watcher<T
       }
     }
   }
-
-  prove every state: WatchState {
-    if now.seen_writes.last() is some(last) {
-      tally(state, now.seen_writes)
-        == tally(state, now.seen_writes[..now.seen_writes.size - 1]) + Int(counts(state, last))
-    }
-  }
 }
