@@ -3,6 +3,10 @@
 // The registers and the page traps only decide which writes are looked at, and between them they
 // always cover every watched byte, which is a byte of a watch that's on. What's reported and
 // counted comes from the watches alone, so it can't depend on where the registers are.
+//
+// This file has the types and calls that a debugger uses. traps.stet keeps the machine's traps in
+// step with the watches, judging.stet turns a watched write into hits, and rounds.stet counts the
+// needless traps. The other parts only serve the claims.
 
 pub module
 
@@ -96,7 +100,7 @@ WrongMemorySize is Shown {
 }
 
 // A trap is needless if its write touched no watched byte. `moves` counts the times that needless
-// traps made a page win registers.
+// traps made a page win registers, and has nothing to do with move_watch.
 pub data Stats { traps: Int = 0, needless_traps: Int = 0, moves: Int = 0 }
 
 // How many needless traps it takes for the watcher to reconsider where the registers are.
@@ -368,7 +372,8 @@ pub fn set_pc(edit watcher: Watcher<Machine>, pc: Size) { watcher.target.pc = pc
 
 // Lets the author of another emulator change its state between runs. Nothing stops `change` from
 // going around the watcher: if it runs the machine, sets its traps, resizes its memory or replaces
-// it, hits can be lost without warning. The package's own Machine never needs this.
+// it, hits can be lost without warning. To replace the machine, call `restore` instead. The
+// package's own Machine never needs this.
 pub fn Watcher.edit_target_bypassing_watcher(edit self, change: fn(edit T)) {
   steps = @steps_this_round()
   change(edit @target)
