@@ -57,7 +57,7 @@ test "a write within a page counts no more than one that reaches into it" {
   expect 100 * scene.actual_traps() <= 125 * scene.fewest_traps()
 }
 
-test "drawn loops whose writes cross pages have nearly as few needless traps as the best placement" {
+test "drawn loops whose writes cross pages have nearly as few traps as the best placement gives" {
   // Such a write counts against both pages, so a pair of them can look busier than it is. The
   // worst of these scenes, seed 76, is 48% over for that reason.
   scenes = List.filled_by(100, seed => random_scene(seed, crossing_chance: 0.3))
