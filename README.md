@@ -1,12 +1,16 @@
 # watchpoints
 
-A Stet package that watches any number of memory ranges on a machine with four watch registers, and
-covers the rest with page traps. A write that overlaps a watch is reported once for that watch, with
-the instruction, the old value and the new value. Writes to neighboring bytes never stop the
-program. A watch can also have a condition, skip some writes, be switched off, or be moved.
+This Stet package lets a debugger stop a program whenever certain bytes of memory are written. The
+machine has only four watch registers, but you can watch any number of ranges, since the package
+covers the rest with page traps.
+
+A write that overlaps a watch is reported once for that watch, as a hit with the instruction, the old
+value and the new value. Writes to neighboring bytes never stop the program. A watch can also have a
+condition, skip some writes, be switched off, or be moved.
 
 ## Using it
-Add this folder to your project with `stet add DIR debug/watchpoints`, and then:
+Make a project with `stet new NAME tool empty`. In that project, run
+`stet add DIR debug/watchpoints`, where DIR is this folder, and put this in src/main.stet:
 
 ```stet
 import debug/watchpoints { Watcher }
@@ -34,13 +38,13 @@ fn main() {
 }
 ```
 
-That prints `instruction 2: 0 -> 42`. In demo/, a thousand watches catch a buffer overflow. Build it
-with `stet build demo/main.stet -o tmp/demo`, and run `tmp/demo`.
+Then `stet run` prints `instruction 2: 0 -> 42`. For a larger example, run `stet run demo/main.stet`
+in this folder. There a thousand watches catch a buffer overflow.
 
 | Call | What it does |
 |-|-|
 | `Watcher.new(machine)` | Takes over a machine, and clears its watch registers and page traps. A second argument sets how many needless traps make a round (256). |
-| `watch(start, size)` | Watches bytes at any alignment, and returns an id. It fails if they're empty or not all in memory. |
+| `watch(start, size)` | Watches bytes at any alignment, and returns an id that has never been used. It fails if they're empty or not all in memory. |
 | `unwatch(id)` | Ends a watch, and says whether there was one. |
 | `move_watch(id, start, size)` | Gives a watch other bytes, and keeps its id, settings and count. See "Following an object" below. |
 | `range_of(id)` | Returns a watch's bytes. |
@@ -49,13 +53,18 @@ with `stet build demo/main.stet -o tmp/demo`, and run `tmp/demo`.
 | `set_on(id, is_on)` | Switches a watch on or off. One that's off reports and counts nothing, and traps and registers treat it as removed. It keeps its id, its settings and its place in the order of hits. |
 | `state_of(id)` | Returns a watch's `range`, `is_on`, `condition`, `skips` left and `count`. |
 | `run(max_steps)` | Runs until a watch reports a write, or the program halts, faults or uses up its steps. By default there's no limit. |
-| `restore(saved)` | Goes back, or forward, to a saved machine, such as an earlier copy of `target`. The watches, with their bytes, settings and counts, and `stats` stay as they are, and the saved machine's watch registers and page traps don't matter. It fails, and changes nothing, if the memory is of another size. |
+| `restore(saved)` | Goes back, or forward, to a saved machine, such as an earlier copy of `target`. The watches, with their bytes, settings and counts, and `stats` stay as they are, and the saved machine's watch registers and page traps don't matter. This is never a hit. It fails, and changes nothing, if the memory is of another size. |
 | `target` | The machine, which you can read, as with `peek`, `registers` and `pc`, and copy, as in `saved = watcher.target`. |
-| `stats` | Counts the traps, the needless traps and the registers' moves. |
+| `stats` | Counts the `traps`, the `needless_traps`, which touched no watched byte, and the `moves`. |
 
-A hit's `range` is the bytes that the write and the watch share, and its values are the
-little-endian numbers in those bytes. A write of the same value is a hit too. If the watch has at
-most 8 bytes, the hit's `whole` has the unsigned number in all of them, before and after the write.
+`stats.moves` has nothing to do with `move_watch`. It counts the times that needless traps made a
+page win registers.
+
+A run stops just after a write that some watch reports. It returns that write's hits, in the order
+that their watches were added. A hit's `range` is the bytes that the write and the watch share, and
+its values are the little-endian numbers in those bytes. A write of the same value is a hit too. If
+the watch has at most 8 bytes, the hit's `whole` has the number in all of them, before and after the
+write. That's unsigned, even if the watch's comparison is signed.
 
 Running `target`, stepping it, setting its traps or assigning to it doesn't compile. To take one
 step, call `run(1)`. Between runs, these functions of the module change the package's Machine:
@@ -66,8 +75,8 @@ step, call `run(1)`. Between runs, these functions of the module change the pack
 | `watchpoints.set_register(edit watcher, register, value)` | Sets a general register. |
 | `watchpoints.set_pc(edit watcher, pc)` | Sets the address of the next instruction. |
 
-You can pass `poke` whatever your user typed. But `target.peek` panics on bytes outside memory, and a
-register has to be 0 to 15 and a pc at least 0, so check those first.
+You can pass `poke` whatever your user typed. But `target.peek` panics on bytes outside memory,
+`set_register` on a register that isn't 0 to 15, and `set_pc` on a negative pc, so check those first.
 
 ## Stopping only when it matters
 A watch counts each write that overlaps it and meets its condition. A counted write uses up a skip
@@ -120,7 +129,8 @@ A move that's refused changes nothing, and fails with the first of these that ap
 | `Refusal.too_large_to_compare` | The watch has a comparison, and would have over 8 bytes. |
 | `Refusal.number_does_not_fit` | The new size can't hold its comparison's number. |
 
-For the last two, change or clear the condition first. A signed comparison goes by the new size.
+The last two apply even to a watch that's off, so change or clear the condition first. After a move,
+a signed comparison goes by the new size.
 
 ## The machine
 It has up to 4 GiB of memory in pages of 4,096 bytes, and a store writes 1, 2, 4 or 8 bytes at any
@@ -129,15 +139,16 @@ instructions. To watch an emulator of your own, implement hardware.stet's `Targe
 tests/own_target.tests does.
 
 One of its instructions may make any number of writes, each of 1 to 8 bytes, as in
-tests/blocks.tests. Trap each separately, and have `step_over` make just the one that trapped. Each
-is judged separately. A run stops just after a hit, even partway through the instruction, and the
-next goes on from there. `max_steps` counts the emulator's own steps, and its step count must never
-go down during a run.
+tests/support/blocks.tests. Trap each separately, and have `step_over` make just the one that
+trapped. Each is judged on memory as it is then. A run stops just after a hit, even partway through
+the instruction, and the next goes on from there. `max_steps` counts the emulator's own steps, and
+its step count must never go down during a run.
 
 To change your emulator's state between runs, call
 `watcher.edit_target_bypassing_watcher(emulator => …)`. **That can go around the watcher.** If the
 closure runs or steps the emulator, sets its watch registers or page traps, resizes its memory or
-replaces it, hits can be lost without warning. The package's Machine never needs it.
+replaces it, hits can be lost without warning. To replace the emulator with a saved or a fresh one,
+call `restore` instead, which sets its traps again. The package's Machine never needs the bypass.
 
 ## How it works
 - A byte is watched if it's in a watch that's on.
@@ -152,9 +163,10 @@ replaces it, hits can be lost without warning. The package's Machine never needs
   at first, in case it won with a short burst, and less often each time that it's still busy. If it's
   then over twice as busy as when it last trapped, that's a new burst, and it's soon measured again.
 
-So the choice of pages is approximate. That never affects the hits. These are the needless traps of
-5,000 drawn programs of each kind, as a multiple of what the best fixed placement of the registers
-gives. They're measurements, and another program could do worse.
+## How many traps are needless
+The choice of pages is approximate, though that never affects the hits. These are the needless traps
+of drawn programs, as a multiple of what the best fixed placement of the registers gives. They're
+measurements, and another program could do worse.
 
 | Programs | In total | 99 in 100 are within | The worst drawn |
 |-|-:|-:|-:|
@@ -205,89 +217,52 @@ and on takes about 15 ms.
 
 ## What's proved, and what's tested
 These rules are proved for the package's Machine, after any series of the calls in the two tables
-under "Using it" (proved.stet).
+under "Using it":
+- **No write is lost.** A watch that's on and has no condition or skips reports every write to it.
+- **Hits are right.** Each watch's hits, count and skips left are just what you'd get by stopping at
+  every write to it, and applying its own settings by hand. Each hit has the true instruction, bytes
+  and values. Other watches, and where the registers are, make no difference.
+- **A run stops at the first reported write,** with its hits in order. Otherwise it stops only for a
+  halt, a fault or the end of its steps.
+- **A call on a watch changes just what you asked for.** A new watch has your bytes and an unused id,
+  a removed one is gone, and a moved one keeps its id, settings and count. The other watches and the
+  program's memory stay as they were.
+- **`poke` and `restore` put the right bytes in memory,** and change no watch.
+- **A call is refused just when this page says,** and then changes nothing. `poke` also gives the
+  right reason, and never panics.
+- **Every watched byte is covered** by a register or a trapped page. At the end of a round, the
+  registers go to the best-scoring set of pages that fits, among those that held registers or had a
+  needless trap that registers could have prevented.
 
-**Hits**
-- If a watch is on and has no condition or skips, every write to it is reported, even one that stores
-  the same value. None of its bytes changes during a run without a hit.
-- Each watch's hits, count and skips left are just what you'd get by stopping at every write to it,
-  and applying its own switch, condition and skips by hand (by_hand.stet). Other watches, and where
-  the registers are, make no difference.
-- Each counted write uses up a skip or is a hit. A run doesn't change a watch that's off.
-- A run stops at the first reported write, before the program makes another. It returns one hit for
-  each watch that reports that write, oldest watch first. Otherwise it stops only for a halt, a fault
-  or the end of its steps.
-- Each hit has the instruction, exactly the bytes that the write and the watch share, and their true
-  old and new values. If the watch has at most 8 bytes, it has the true whole values too.
-
-**Changing watches**
-- `watch`, `move_watch`, `set_condition`, `set_skips` and `set_on` fail just when this page says, and
-  then change nothing. So no watch ever has a comparison that its size doesn't allow.
-- Those calls and `unwatch` never change another watch, or the program's memory.
-- A new watch has the bytes that you gave, and an id that was never used. It's on, with no condition,
-  no skips and a count of 0. `unwatch` ends it.
-- Changing one setting leaves the watch's other settings and its count alone. Switching a watch to
-  the state that it's in does nothing.
-- A moved watch has just its new bytes. It keeps its id, its place in the order of hits, its settings
-  and its count, and the `stats` don't change. Moving it to its own bytes does nothing, and moving
-  one that's off changes no trap or register.
-
-**Changing the machine**
-- A new watcher traps nothing, and leaves the program's memory as it was.
-- `restore` fails just when the saved memory is of another size, and then changes nothing. Otherwise
-  the memory becomes the saved machine's, and the `stats` stay as they were.
-- `poke` never panics. It fails just when this page says, with that reason, and then changes nothing.
-  Otherwise the bytes that you gave get the value, and no other byte changes.
-- Neither `restore` nor `poke` changes any watch.
-
-**Registers and traps**
-- Every watched byte is covered by a register or is on a trapped page.
-- A page that gets registers isn't trapped. Its spans cover each of its watched bytes once, and no
-  other byte. No more than four spans are chosen in all.
-- When a needless trap is scored, it counts once against each of its pages that registers could have
-  helped. At the end of a round, the registers go to the best-scoring set of pages that fits, among
-  those that held registers or had such a trap. The scores follow planner.stet's formula.
-
-Where the proofs stop:
-- They show when a call is refused, but except for `poke`, which reason it gives is only tested.
-- They don't show that a call ends, or that one other than `poke` never panics. Indexes and sums that
-  the compiler can't prove safe are checked at run time. But it is proved that working out a page's
-  score never overflows or divides by zero, however many traps come in however few steps.
-- For your own Target, they hold only if it sets `is_proved` and proves the claims in hardware.stet.
-- They don't hold after `edit_target_bypassing_watcher`.
+The proofs don't show that a call ends, or that one other than `poke` never panics. They don't hold
+after `edit_target_bypassing_watcher`. For your own Target, they hold only if it sets `is_proved` and
+proves the claims in hardware.stet.
 
 These are only tested:
-- **The machine's instructions, and that watching doesn't change what a program computes.** The tests
-  compare every stop with a plain version that has its own interpreter. Its drawn programs load,
-  compute addresses, branch, halt and fault, with pokes, restores, moves and changes of settings
-  between runs. One script runs 100,000 watches and 2,000,000 stores, while watches come and go.
-  Another runs as many watches with settings, and one on all 4 GiB. A third moves as many, ten times
-  each, and one to all 4 GiB and back to 8 bytes.
-- That a moved watch leaves no register on its old bytes, and that a page which it leaves altogether
-  is only trapped if removing it would have left that trapped. Such a page may take the registers of
-  the one that the watch moves to.
-- **A move's time.** In drawn moves, it works on at most 16 pages for each that it gains or loses,
-  and 64 more. A script times a watch that grows to 64 MiB and shrinks back, and one that slides.
-- That traps and registers treat a watch that's off as removed, and that a watched write which isn't
-  reported is never needless and earns no registers.
-- That `restore` brings back the rest of the saved machine, and leaves none of its traps. A script
-  checks that going around the watcher doesn't compile.
-- **Instructions with several writes.** Drawn sessions with up to 1,000 writes to an instruction, and
-  rounds of 1 trap and up, are compared with a plain version, with and without settings and moves.
-  They go back to machines that were saved partway through an instruction.
-- **That the busiest pages get the best scores,** including that each needless trap is scored and
-  when a round ends. On 100 drawn loops, there are at most 25% more needless traps than the best
-  fixed placement gives, and 5% in total. On 100 more, where writes may cross pages, it's 50% and
-  5%. On 200 programs that alternate fast and slow loops, it's at most three times as many plus two
-  rounds, and no more in total. On 100 loops with up to 32 writes to an instruction, it's 50% and
-  10%, and on 100 with up to 2,048, it's three times and 15%. On 1,000 programs with short runs of
-  stores between long ones, it's three times plus two rounds. A script holds one such program, whose
-  quieter page has a fifteenth of the writes, to three times. Those aren't limits for every program.
-- That a run takes no more steps than it's given, and none after a hit. That the spans are the fewest
-  possible, and that no page is trapped or register set without need. That the tree stays balanced,
-  and that the `stats` count correctly.
-- That a page keeps its registers when its watches change but still fit. A move only takes them for
-  a page that the watch leaves altogether, and that removing it would have given them to.
+- The machine's instructions work, watching doesn't change what a program computes, and instructions
+  may make several writes. Drawn sessions compare every stop with a plain model.
+- Calls other than `poke` give the right reason for a refusal, a run takes no more steps than it's
+  given, the `stats` count correctly, and `restore` brings back the rest of the saved machine.
+- The busiest pages get the best scores, and only needless traps earn any. No page is trapped or
+  register set without need, even for a watch that's off or has moved away. A change of watches only
+  takes a page's registers as NOTES.md allows.
+- A move's time goes by the bytes that it gains and loses, the package copes with 100,000 watches in
+  4 GiB, and changing `target` directly doesn't compile.
 
 A project that imports this package proves its internal preconditions again. The first `stet prove`
 there takes up to a minute longer for that.
+
+## Working on the package
+Check a change with `stet prove` and `stet test --scripts`. NOTES.md has the rules that it must keep.
+
+| To find | Look in |
+|-|-|
+| The calls and their claims | watchpoints.stet |
+| How a write becomes hits | judging.stet |
+| How the traps and registers follow the watches | traps.stet |
+| Which pages win the registers | rounds.stet, planner.stet and auction.stet |
+| What a run promises | by_hand.stet and lost_writes.stet |
+| Tests of the calls | watchpoints.tests and tests/ |
+| Tests of who gets the registers, with their limits | tests/registers/ |
+| The plain model, and other helpers that tests share | tests/support/ |
+| Scripts that run at full size, or are timed | test/ |
